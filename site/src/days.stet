@@ -1,0 +1,38 @@
+// The seven days of the engagement, in October 1929.
+import ./tape { inch, yard }
+
+// The act moves in ticks of a fixed length, whatever the screen's frame rate.
+pub const ticks_a_second = 60
+
+// `speed` is the ticker's, in inches a second, and `lunch` is in seconds. `morning` is how many
+// yards were printed before lunch, which is all that there is to thread with.
+pub table Day    | title: Str       | date: Int | speed: Int | lunch: Int | morning: Int {
+  monday         | "Monday"         | 21        | 27         | 16         | 9
+  tuesday        | "Tuesday"        | 22        | 34         | 18         | 11
+  wednesday      | "Wednesday"      | 23        | 45         | 20         | 12
+  black_thursday | "Black Thursday" | 24        | 48         | 21         | 13
+  friday         | "Friday"         | 25        | 51         | 24         | 14
+  black_monday   | "Black Monday"   | 28        | 60         | 27         | 16
+  black_tuesday  | "Black Tuesday"  | 29        | 72         | 30         | 20
+}
+
+claim every earlier: Day {
+  every later: Day {
+    if earlier.date < later.date { earlier.speed < later.speed and earlier.lunch < later.lunch }
+  }
+}
+
+pub fn Day.next(self) -> Day? { Day.all.get(Int(self) + 1) }
+pub fn Day.lunch_ticks(self) -> Int { @lunch * ticks_a_second }
+pub fn Day.printed_in_a_tick(self) -> Int { @speed * inch / ticks_a_second }
+
+// The position on the tape at which the red quotation begins. It's the first thing that's printed
+// once lunch is served.
+pub fn Day.news(self) -> Int { @morning * yard }
+
+// All that's printed during lunch comes after the news, so this much has to be in the air by the
+// end of it.
+pub fn Day.printed_at_lunch(self) -> Int { @printed_in_a_tick() * @lunch_ticks() }
+
+expect Day.monday.printed_at_lunch() == 12 * yard
+expect Day.friday.next() == Day.black_monday and Day.black_tuesday.next() is none
