@@ -1,0 +1,50 @@
+// How a length of tape hangs between two points, which is in a catenary.
+import ./geometry { Point, distance, least, point }
+
+// The curve is `scale * cosh(phase)`, and its phase runs evenly from `first` to `last` on the way
+// across from one end to the other.
+pub type Sag { from: Point, to: Point, scale: F64, first: F64, last: F64 }
+
+pub fn Sag.new(from: Point, to: Point, length: F64) -> Sag {
+  // No catenary is quite vertical or quite straight.
+  width = max((to.x - from.x).abs(), 0.5)
+  rise = from.y - to.y
+  hung = max(length, width.hypot(rise) + 0.001)
+
+  half = half_phase((hung * hung - rise * rise).sqrt() / width)
+  middle = (rise / hung).atanh()
+  Sag { from, to, scale: width / (2.0 * half), first: middle - half, last: middle + half }
+}
+
+// Solves sinh(z) = ratio * z by Newton's method, from a guess that's a little too large.
+fn half_phase(ratio: F64) -> F64 {
+  var z = min((6.0 * (ratio - 1.0)).sqrt(), (2.0 * ratio).ln() + 3.0)
+  for _ in 0..8 { z -= (z.sinh() - ratio * z) / (z.cosh() - ratio) }
+  z
+}
+
+// `part` is how far across, from 0 to 1.
+fn Sag.at(self, part: F64) -> Point {
+  phase = @first + (@last - @first) * part
+  point(@from.x + (@to.x - @from.x) * part, @from.y + @scale * (@first.cosh() - phase.cosh()))
+}
+
+pub fn Sag.lowest(self) -> F64 { @at((@first / (@first - @last)).clamp(0.0, 1.0)).y }
+
+// Returns the y at which the tape crosses this x, or none if it doesn't.
+pub fn Sag.level_at(self, x: F64) -> F64? {
+  if not (min(@from.x, @to.x) < x < max(@from.x, @to.x)) { return none }
+  @at((x - @from.x) / (@to.x - @from.x)).y
+}
+
+pub fn Sag.path(self) -> List<Point> {
+  steps = 36
+  List.filled_by(steps + 1, step => @at(F64(step) / F64(steps)))
+}
+
+// Returns the length of the loop between two points that just touches a level below them both.
+pub fn length_down_to(from: Point, to: Point, level: F64) -> F64 {
+  straight = distance(from, to)
+  squared_off = straight + (level - from.y) + (level - to.y)
+  least(straight, squared_off, length => Sag(from, to, length).lowest() >= level)
+}
