@@ -1,0 +1,97 @@
+// A rig is what the player builds: where the furniture stands, and how the tape is threaded.
+import json { Json }
+import ./furniture { Kind, Piece, are_apart, hand, spout }
+import ./geometry { Point, distance, to_tape }
+
+// `route` has the places in `pieces` of those that the tape goes round, starting from the ticker.
+pub type Rig { pub readonly pieces: List<Piece>, pub readonly route: List<Int> = [] }
+  // Each piece is somewhere that it can stand or hang, and none is on top of another.
+  claim every piece in @pieces { piece.is_in_bounds() }
+  claim every later in 0..@pieces.size {
+    every earlier in 0..later { are_apart(@pieces[earlier], @pieces[later]) }
+  }
+  // The tape goes round nothing twice, and only round things that have a hook.
+  claim every stop in @route { 0 <= stop < @pieces.size and @pieces[stop].kind != :lever }
+  claim every later in 0..@route.size {
+    every earlier in 0..later { @route[earlier] != @route[later] }
+  }
+
+pub Rig is Json
+
+// Returns a rig with nothing threaded, or none if the pieces can't stand like that.
+pub fn Rig.arranged(pieces: [Piece]) -> Rig? {
+  var rig = Rig { pieces: [] }
+  for piece in pieces {
+    if not piece.is_in_bounds() or not rig.pieces.all(other => are_apart(other, piece)) {
+      return none
+    }
+
+    rig.pieces.push(piece)
+  }
+
+  rig
+}
+
+pub fn Rig.kinds(self) -> List<Kind> { @pieces.map(piece => piece.kind) }
+
+// Moves a piece as near to a spot as it can go. It stays put if another is in the way there.
+pub fn Rig.move(edit self, index: Int, x: Int, y: Int) {
+  require 0 <= index < @pieces.size
+  claim @kinds() == old @kinds() and @route == old @route
+  claim every at, piece in @pieces { at == index or piece == old @pieces[at] }
+
+  moved = @pieces[index].moved_toward(x, y)
+  for at, other in @pieces {
+    if at != index and not are_apart(other, moved) { return }
+  }
+
+  @pieces[index] = moved
+}
+
+pub fn Rig.unthread(edit self, index: Int) {
+  claim @pieces == old @pieces and not @route.has(index)
+
+  if @route.find(index) is some(turn) { _ = @route.remove(turn) }
+}
+
+// Takes the tape round a piece at this turn in the route, in place of any turn that it had.
+pub fn Rig.thread(edit self, index: Int, turn: Int) {
+  require 0 <= index < @pieces.size
+  claim @pieces == old @pieces
+  claim @route.has(index) == (@pieces[index].kind != :lever)
+
+  if @pieces[index].kind == :lever { return }
+  @unthread(index)
+  @route.insert(turn.clamp(0, @route.size), index)
+}
+
+// Takes the tape off a piece, or else takes it round that piece last.
+pub fn Rig.toggle(edit self, index: Int) {
+  require 0 <= index < @pieces.size
+  claim @pieces == old @pieces
+
+  if @route.has(index) { @unthread(index) } else { @thread(index, @route.size) }
+}
+
+// The points that the tape is held at, from the ticker to the broker.
+pub fn Rig.hooks(self) -> List<Point> {
+  [spout] + @route.map(index => @pieces[index].hook()) + [hand]
+}
+
+// How much tape it takes to thread the rig.
+pub fn Rig.length(self) -> Int {
+  hooks = @hooks()
+  var length = 0
+  for at in 1..hooks.size { length += taut_length(hooks[at - 1], hooks[at]) }
+  length
+}
+
+// Even taut paper droops a little.
+pub fn taut_length(from: Point, to: Point) -> Int { to_tape(distance(from, to) * 1.004) }
+
+// Pieces get a number only if there are several of their kind.
+pub fn Rig.name_of(self, index: Int) -> Text {
+  kind = @pieces[index].kind
+  if @pieces.count(piece => piece.kind == kind) == 1 { return kind.title }
+  "{kind.title} {@pieces[..index].count(piece => piece.kind == kind) + 1}"
+}
