@@ -1,0 +1,145 @@
+// A rig in motion: how tape gathers in it, and what the weight of that tape does.
+import ./furniture { floor, hand, spout }
+import ./geometry { Point, to_tape }
+import ./prop { Prop }
+import ./rig { Rig, taut_length }
+import ./sag { length_down_to }
+import ./tape { Tape, inch }
+
+// Slack that nothing holds back is hauled toward the broker by this much in a tick.
+const haul = 2 * inch
+
+// The way from one hook to the next. It holds `taut` at the least, and gathers a loop until it
+// holds `full`.
+pub data Span { from: Point, to: Point, taut: Int, full: Int }
+
+fn Span.new(from: Point, to: Point, gathers: Bool) -> Span {
+  taut = taut_length(from, to)
+  Span {
+    from,
+    to,
+    taut,
+    full: if gathers { to_tape(length_down_to(from, to, floor)) } else { taut },
+  }
+}
+
+// The latest time that the tape came off a hook. That was `part` of the way along what's now the
+// span at `turn`.
+pub data Slip { tick: Int, turn: Int, hook: Point, part: F64 }
+
+// The tape takes this many ticks to drop, and nothing else gives way until it has.
+pub const slip_ticks = 24
+
+// `route` has the places in `props` of those that the tape still goes round. Each turn in the route
+// has two stretches of the tape: the span that leads to its prop, and the coil that's wound on it.
+// One more span leads to the broker.
+pub type Contraption {
+  pub readonly tape: Tape,
+  pub readonly props: List<Prop>,
+  pub readonly route: List<Int>,
+  pub readonly spans: List<Span> = [],
+  pub readonly slip: Slip? = none,
+  pub readonly tick: Int = 0,
+}
+
+pub fn span_stretch(turn: Int) -> Int { 2 * turn }
+pub fn coil_stretch(turn: Int) -> Int { 2 * turn + 1 }
+
+// Threads a rig tautly with the tape that's been printed, as far as that goes. Any that's left over
+// has been through the broker's hand.
+pub fn Contraption.new(rig: Rig, printed: Int) -> Contraption {
+  require printed >= 0
+  claim result.tape.printed() == printed and result.tick == 0
+
+  props = rig.pieces.map(piece => Prop(piece))
+  spans = spans_along(props, rig.route)
+  var tape = Tape(printed, 2 * rig.route.size + 1)
+  for stretch in 0..tape.stretches() {
+    needed = if stretch % 2 == 0 { spans[stretch / 2].taut } else { 0 }
+    tape.pass(stretch, max(tape.held(stretch) - needed, 0))
+  }
+
+  Contraption { tape, props, route: rig.route, spans }
+}
+
+fn spans_along(props: [Prop], route: [Int]) -> List<Span> {
+  var spans = List<Span>(), from = spout, is_flung = false
+  for index in route {
+    prop = props[index]
+    spans.push(Span(from, prop.hook, is_flung or prop.gathers_before()))
+    from = prop.hook
+    is_flung = prop.gathers_after()
+  }
+
+  spans.push(Span(from, hand, is_flung))
+  spans
+}
+
+pub fn Contraption.hanging(self, turn: Int) -> Int { @tape.held(span_stretch(turn)) }
+
+// A prop carries half of the span on each side of it.
+pub fn Contraption.load_on(self, index: Int) -> Int {
+  turn = @route.find(index) else return 0
+  (@hanging(turn) + @hanging(turn + 1)) / 2
+}
+
+// Runs for one tick, in which the ticker prints this much.
+pub fn Contraption.run(edit self, printed: Int) {
+  require printed >= 0
+  claim @tick == old @tick + 1 and @tape.printed() == old @tape.printed() + printed
+  claim @tape.delivered() >= old @tape.delivered()
+
+  @tick += 1
+  @feed(printed)
+  @weigh()
+}
+
+// Each stretch keeps some of the tape that reaches it, and passes the rest on.
+fn Contraption.feed(edit self, printed: Int) {
+  @tape.print(printed)
+  var arriving = printed
+  for stretch in 0..@tape.stretches() {
+    held = @tape.held(stretch)
+    kept = @appetite(stretch).keeps(held - arriving, arriving)
+    arriving = max(held - kept, 0)
+    @tape.pass(stretch, arriving)
+  }
+}
+
+// A stretch wants from `least` to `most` of the tape, and keeps one part in `parts` of what
+// arrives.
+data Appetite { least: Int = 0, most: Int = 0, parts: Int = 3 }
+
+fn Appetite.keeps(self, had: Int, arriving: Int) -> Int {
+  if had > @most { return max(had - haul, @most) }
+  max(min(had + arriving / @parts, @most), @least)
+}
+
+fn Contraption.appetite(self, stretch: Int) -> Appetite {
+  turn = stretch / 2
+  if stretch == coil_stretch(turn) { return Appetite {} }
+  Appetite { least: @spans[turn].taut, most: @spans[turn].full }
+}
+
+fn Contraption.weigh(edit self) {
+  for index in copy @route { @props[index].bear(@load_on(index)) }
+  if @slip is some(slip) and @tick < slip.tick + slip_ticks { return }
+  if @route.find_where(index => @props[index].is_giving_way()) is some(turn) { @give_way(turn) }
+}
+
+// The tape comes off the prop, and all of it is left to hang from the hooks on either side.
+fn Contraption.give_way(edit self, turn: Int) {
+  before = @hanging(turn)
+  @tape.join(span_stretch(turn))
+  @tape.join(span_stretch(turn))
+
+  index = @route.remove(turn)
+  @props[index].fell_at = @tick
+  @spans = spans_along(@props, @route)
+  @slip = Slip {
+    tick: @tick,
+    turn,
+    hook: @props[index].hook,
+    part: F64(before) / F64(@hanging(turn)),
+  }
+}
