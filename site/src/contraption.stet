@@ -1,9 +1,9 @@
 // A rig in motion: how tape gathers in it, and what the weight of that tape does.
 import ./furniture { floor, hand, spout }
-import ./geometry { Point, to_tape }
-import ./prop { Prop }
+import ./geometry { Point, distance, to_tape, to_units }
+import ./prop { Prop, fullest_coil, lamp_drop, lamp_trigger, pan_reach }
 import ./rig { Rig, taut_length }
-import ./sag { length_down_to }
+import ./sag { Sag, length_down_to }
 import ./tape { Tape, inch }
 
 // Slack that nothing holds back is hauled toward the broker by this much in a tick.
@@ -21,6 +21,11 @@ fn Span.new(from: Point, to: Point, gathers: Bool) -> Span {
     taut,
     full: if gathers { to_tape(length_down_to(from, to, floor)) } else { taut },
   }
+}
+
+fn Span.reaches(self, pan: Point, length: Int) -> Bool {
+  curve = Sag(@from, @to, to_units(length))
+  curve.lowest_between(pan.x - pan_reach, pan.x + pan_reach) is some(level) and level >= pan.y
 }
 
 // The latest time that the tape came off a hook. That was `part` of the way along what's now the
@@ -77,6 +82,9 @@ fn spans_along(props: [Prop], route: [Int]) -> List<Span> {
 
 pub fn Contraption.hanging(self, turn: Int) -> Int { @tape.held(span_stretch(turn)) }
 
+pub fn Contraption.wound(self, turn: Int) -> Int { @tape.held(coil_stretch(turn)) }
+pub fn Contraption.slack(self, turn: Int) -> Int { @hanging(turn) - @spans[turn].taut }
+
 // A prop carries half of the span on each side of it.
 pub fn Contraption.load_on(self, index: Int) -> Int {
   turn = @route.find(index) else return 0
@@ -91,6 +99,7 @@ pub fn Contraption.run(edit self, printed: Int) {
 
   @tick += 1
   @feed(printed)
+  @work_devices()
   @weigh()
 }
 
@@ -117,8 +126,66 @@ fn Appetite.keeps(self, had: Int, arriving: Int) -> Int {
 
 fn Contraption.appetite(self, stretch: Int) -> Appetite {
   turn = stretch / 2
-  if stretch == coil_stretch(turn) { return Appetite {} }
-  Appetite { least: @spans[turn].taut, most: @spans[turn].full }
+  if stretch == span_stretch(turn) {
+    return Appetite { least: @spans[turn].taut, most: @spans[turn].full }
+  }
+
+  Appetite { most: min(@wanted_on(turn), fullest_coil), parts: 2 }
+}
+
+// A drum is driven like a clock, by the weight of the loops that hang from it.
+fn Contraption.wanted_on(self, turn: Int) -> Int {
+  prop = @props[@route[turn]]
+  match prop.kind {
+    :drum => max(@slack(turn) + @slack(turn + 1), 0)
+    :clerk if prop.wakefulness(@tick) == :spinning => fullest_coil
+    else => 0
+  }
+}
+
+fn Contraption.work_devices(edit self) {
+  for index in 0..@props.size {
+    if @props[index].kind == :lever { @try_lever(index) }
+  }
+
+  for turn in 0..@route.size {
+    if @props[@route[turn]].kind == :lamp { @lower_lamp(turn) }
+  }
+}
+
+// A lever rings its bell as it tips, and that wakes the clerk.
+fn Contraption.try_lever(edit self, index: Int) {
+  if @props[index].has_started() or not @is_pressed_on(@props[index].hook) { return }
+  @props[index].start(@tick)
+  for edit prop in @props {
+    if prop.kind == :clerk { prop.start(@tick) }
+  }
+}
+
+// Tape presses on a pan only by sagging onto it, and not if it was strung below.
+fn Contraption.is_pressed_on(self, pan: Point) -> Bool {
+  for turn, span in @spans {
+    if span.reaches(pan, @hanging(turn)) and not span.reaches(pan, span.taut) { return true }
+  }
+
+  false
+}
+
+fn Contraption.lower_lamp(edit self, turn: Int) {
+  is_pulled = @slack(turn) >= lamp_trigger
+  has_play = min(@slack(turn), @slack(turn + 1)) >= inch
+
+  edit lamp = @props[@route[turn]]
+  if is_pulled and not lamp.has_started() {
+    lamp.start(@tick)
+  } else if has_play and lamp.has_started() and lamp.sunk < lamp_drop {
+    lamp.sunk += 2
+    lamp.hook.y += 2.0
+  } else {
+    return
+  }
+
+  @spans = spans_along(@props, @route)
 }
 
 fn Contraption.weigh(edit self) {

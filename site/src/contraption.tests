@@ -47,3 +47,55 @@ test "one fall can bring down a neighbor that was bearing up" {
   run_for(edit machine, 600)
   expect machine.props[2].fell_at is not none
 }
+
+test "a drum winds on as much as its loops have gathered, and nothing without one" {
+  var driven =
+    strung([(:fan, 220, 260), (:drum, 320, 300), (:hat_stand, 420, 310), (:pulley, 500, 310)])
+  run_for(edit driven, 2000)
+  expect driven.wound(1) == driven.slack(1) + driven.slack(2) and driven.wound(1) > 250 * inch
+
+  var idle = strung([(:drum, 320, 300)])
+  run_for(edit idle, 200)
+  expect idle.wound(0) == 0
+}
+
+test "a drum is full at ten yards" {
+  var machine =
+    strung([(:fan, 140, 120), (:drum, 210, 90), (:hat_stand, 270, 310), (:pulley, 340, 310)])
+  run_for(edit machine, 2000)
+  expect machine.wound(1) == 360 * inch
+}
+
+fn clerk_with_lever_at(x: Int, y: Int) -> Contraption {
+  strung([(:clerk, 220, 400), (:hat_stand, 420, 310), (:pulley, 500, 310), (:lever, x, y)])
+}
+
+test "a loop tips the lever, and the clerk winds half the tape for eight seconds and gives it back" {
+  var machine = clerk_with_lever_at(320, 500)
+  while not machine.props[3].has_started() { machine.run(inch) }
+  span = machine.spans[1]
+  expect Sag(span.from, span.to, to_units(machine.hanging(1))).lowest().is_near(500.0, 1.0)
+  expect machine.wound(0) == 0
+
+  run_for(edit machine, 480)
+  expect machine.wound(0) == 240 * inch
+  run_for(edit machine, 120)
+  expect machine.wound(0) == 0
+}
+
+test "a lever stays level if it's beside the loop, or above it" {
+  (x, y) = each((600, 500), (320, 220))
+  var machine = clerk_with_lever_at(x, y)
+  run_for(edit machine, 600)
+  expect machine.props[0].wakefulness(machine.tick) == :asleep
+}
+
+test "two yards of loop pull a lamp down, which lets the next loop fall" {
+  var machine = strung([(:fan, 220, 240), (:lamp, 340, 200), (:pulley, 460, 300)])
+  run_for(edit machine, 215)
+  expect loops(machine) == [false, true, false, false] and machine.props[1].hook.y == 200.0
+  run_for(edit machine, 2)
+  expect loops(machine) == [false, true, true, false]
+  run_for(edit machine, 100)
+  expect machine.props[1].hook.y == 270.0
+}

@@ -1,4 +1,5 @@
 // A prop is a piece of furniture in the course of the act.
+import ./days { ticks_a_second }
 import ./furniture { Kind, Piece }
 import ./geometry { Point }
 import ./tape { yard }
@@ -6,16 +7,46 @@ import ./tape { yard }
 // An overloaded prop wobbles for this many ticks before it gives way.
 const patience = 50
 
-// `strain` is how many ticks it has been overloaded for, and `fell_at` is when it gave way.
-pub data Prop { kind: Kind, hook: Point, strain: Int = 0, fell_at: Int? = none }
+// The most that can be wound on a drum, or on a clerk.
+pub const fullest_coil = 10 * yard
+
+pub const spin_seconds = 8
+
+// A lamp sinks by `lamp_drop` once the loop before it has gathered `lamp_trigger`.
+pub const lamp_trigger = 2 * yard
+pub const lamp_drop = 70
+
+// A lever's pan reaches this far on each side of its middle.
+pub const pan_reach = 24.0
+
+pub data Prop {
+  kind: Kind,
+  hook: Point,
+  strain: Int = 0,          // How many ticks it has been overloaded for.
+  sunk: Int = 0,            // How far a lamp has come down.
+  started_at: Int? = none,  // When a lever tipped, a clerk woke or a lamp began to sink.
+  fell_at: Int? = none,
+}
 
 pub fn Prop.new(piece: Piece) -> Prop { Prop { kind: piece.kind, hook: piece.hook() } }
+
+pub fn Prop.has_started(self) -> Bool { @started_at is not none }
+
+// Nothing starts twice.
+pub fn Prop.start(edit self, tick: Int) { @started_at = @started_at else tick }
 
 // A hat stand drags on the tape, so that a loop backs up before it.
 pub fn Prop.gathers_before(self) -> Bool { @kind == :hat_stand }
 
-// A fan flings the tape on, so that a loop falls after it.
-pub fn Prop.gathers_after(self) -> Bool { @kind == :fan }
+// A fan flings the tape on, so that a loop falls after it. A lamp lets one down as it sinks.
+pub fn Prop.gathers_after(self) -> Bool { @kind == :fan or (@kind == :lamp and @has_started()) }
+
+pub type Wakefulness = asleep | spinning | dizzy
+
+pub fn Prop.wakefulness(self, tick: Int) -> Wakefulness {
+  woken = @started_at else return :asleep
+  if tick <= woken + spin_seconds * ticks_a_second { :spinning } else { :dizzy }
+}
 
 pub fn Prop.bear(edit self, load: Int) {
   @strain = if load > @kind.bears * yard { @strain + 1 } else { 0 }

@@ -29,12 +29,19 @@ fn Sag.at(self, part: F64) -> Point {
   point(@from.x + (@to.x - @from.x) * part, @from.y + @scale * (@first.cosh() - phase.cosh()))
 }
 
-pub fn Sag.lowest(self) -> F64 { @at((@first / (@first - @last)).clamp(0.0, 1.0)).y }
+// How far across the curve turns upward, which may be beyond either end.
+fn Sag.bottom(self) -> F64 { @first / (@first - @last) }
 
-// Returns the y at which the tape crosses this x, or none if it doesn't.
-pub fn Sag.level_at(self, x: F64) -> F64? {
-  if not (min(@from.x, @to.x) < x < max(@from.x, @to.x)) { return none }
-  @at((x - @from.x) / (@to.x - @from.x)).y
+pub fn Sag.lowest(self) -> F64 { @at(@bottom().clamp(0.0, 1.0)).y }
+
+// Returns the y of the lowest tape from `left` to `right`, or none if there's no tape there.
+pub fn Sag.lowest_between(self, left: F64, right: F64) -> F64? {
+  if right < min(@from.x, @to.x) or left > max(@from.x, @to.x) { return none }
+  width = @to.x - @from.x
+  if width == 0.0 { return @lowest() }
+
+  (one, other) = ((left - @from.x) / width, (right - @from.x) / width)
+  @at(@bottom().clamp(min(one, other), max(one, other)).clamp(0.0, 1.0)).y
 }
 
 pub fn Sag.path(self) -> List<Point> {

@@ -15,8 +15,12 @@ expect length_down_to(point(0, 0), point(45.4, 0), 30.0).round_to(1) == 80.0
 // A loop between points that are one above the other goes straight down and straight back.
 expect length_down_to(point(0, 100), point(0, 300), 600.0).is_near(800.0, 0.5)
 
-test "the tape has a level only between its ends, whichever way it runs" {
+test "tape is found only between its ends, whichever way it runs" {
   leftward = Sag(point(45.4, 0), point(0, 0), 80.0)
-  expect leftward.level_at(22.7).map(y => y.round()) == 30.0
-  expect leftward.level_at(46.0) is none
+  expect leftward.lowest_between(20.0, 90.0).map(y => y.round()) == 30.0
+  expect leftward.lowest_between(45.4, 90.0) == 0.0
+  expect leftward.lowest_between(46.0, 90.0) is none
+
+  plumb = Sag(point(0, 0), point(0, 100), 300.0)
+  expect plumb.lowest_between(-5.0, 5.0).map(y => y.round()) == 200.0
 }
