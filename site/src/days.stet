@@ -8,12 +8,12 @@ pub const ticks_a_second = 60
 // yards were printed before lunch, which is all that there is to thread with.
 pub table Day    | title: Str       | date: Int | speed: Int | lunch: Int | morning: Int {
   monday         | "Monday"         | 21        | 27         | 16         | 9
-  tuesday        | "Tuesday"        | 22        | 34         | 18         | 11
-  wednesday      | "Wednesday"      | 23        | 45         | 20         | 12
-  black_thursday | "Black Thursday" | 24        | 48         | 21         | 13
-  friday         | "Friday"         | 25        | 51         | 24         | 14
-  black_monday   | "Black Monday"   | 28        | 60         | 27         | 16
-  black_tuesday  | "Black Tuesday"  | 29        | 72         | 30         | 20
+  tuesday        | "Tuesday"        | 22        | 40         | 18         | 11
+  wednesday      | "Wednesday"      | 23        | 48         | 21         | 12
+  black_thursday | "Black Thursday" | 24        | 54         | 22         | 15
+  friday         | "Friday"         | 25        | 60         | 24         | 16
+  black_monday   | "Black Monday"   | 28        | 63         | 28         | 20
+  black_tuesday  | "Black Tuesday"  | 29        | 78         | 30         | 26
 }
 
 claim every earlier: Day {

@@ -7,11 +7,13 @@ import ./geometry { Point, distance, to_tape }
 pub type Rig { pub readonly pieces: List<Piece>, pub readonly route: List<Int> = [] }
   // Each piece is somewhere that it can stand or hang, and none is on top of another.
   claim every piece in @pieces { piece.is_in_bounds() }
+  // allow(slow-guard): a rig has a dozen or so pieces.
   claim every later in 0..@pieces.size {
     every earlier in 0..later { are_apart(@pieces[earlier], @pieces[later]) }
   }
   // The tape goes round nothing twice, and only round things that have a hook.
   claim every stop in @route { 0 <= stop < @pieces.size and @pieces[stop].kind != :lever }
+  // allow(slow-guard): a rig has a dozen or so pieces.
   claim every later in 0..@route.size {
     every earlier in 0..later { @route[earlier] != @route[later] }
   }

@@ -1,5 +1,7 @@
 // Helpers for tests that build a rig and run it.
+import ./act { Act, Verdict }
 import ./contraption { Contraption }
+import ./days { Day }
 import ./furniture { Kind, Piece }
 import ./rig { Rig }
 import ./tape { inch, yard }
@@ -19,4 +21,12 @@ pub fn strung(pieces: [(Kind, Int, Int)]) -> Contraption {
 // The ticker prints an inch in each tick.
 pub fn run_for(edit machine: Contraption, ticks: Int) {
   for _ in 0..ticks { machine.run(inch) }
+}
+
+pub fn performed(day: Day, rig: Rig) -> Verdict {
+  var act = Act(day, rig)
+  loop {
+    if act.verdict is some(verdict) { return verdict }
+    act.step()
+  }
 }
