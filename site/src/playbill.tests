@@ -1,0 +1,24 @@
+import ./staging { performed }
+
+test "every day can be won with the furniture and the tape provided" {
+  day = each(Day.all)
+  rig = house_rig(day)
+  expect rig.kinds() == opening_rig(day).kinds()
+  expect rig.length() <= day.news()
+  expect performed(day, rig).is_won
+}
+
+test "no day is won by leaving the office as it's found" {
+  day = each(Day.all)
+  expect not performed(day, opening_rig(day)).is_won
+}
+
+test "threading everything from left to right wins only the first day" {
+  day = each(Day.all)
+  var rig = opening_rig(day)
+  for index in List.filled_by(rig.pieces.size, at => at).sorted_by(at => rig.pieces[at].x) {
+    rig.thread(index, rig.route.size)
+  }
+
+  expect (rig.length() <= day.news() and performed(day, rig).is_won) == (day == :monday)
+}
