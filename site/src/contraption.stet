@@ -7,7 +7,7 @@ import ./sag { Sag, length_down_to }
 import ./tape { Tape, inch }
 
 // Slack that nothing holds back is hauled toward the broker by this much in a tick.
-const haul = 2 * inch
+const usual_haul = 2 * inch
 
 // The way from one hook to the next. It holds `taut` at the least, and gathers a loop until it
 // holds `full`.
@@ -28,8 +28,8 @@ fn Span.reaches(self, pan: Point, length: Int) -> Bool {
   curve.lowest_between(pan.x - pan_reach, pan.x + pan_reach) is some(level) and level >= pan.y
 }
 
-// The latest time that the tape came off a hook. That was `part` of the way along what's now the
-// span at `turn`.
+// Tape that's dropping from a hook, which was `part` of the way along what's now the span at
+// `turn`.
 pub data Slip { tick: Int, turn: Int, hook: Point, part: F64 }
 
 // The tape takes this many ticks to drop, and nothing else gives way until it has.
@@ -117,17 +117,20 @@ fn Contraption.feed(edit self, printed: Int) {
 
 // A stretch wants from `least` to `most` of the tape, and keeps one part in `parts` of what
 // arrives.
-data Appetite { least: Int = 0, most: Int = 0, parts: Int = 3 }
+// If it has too much, it gives up `haul`.
+data Appetite { least: Int = 0, most: Int = 0, parts: Int = 3, haul: Int = usual_haul }
 
 fn Appetite.keeps(self, had: Int, arriving: Int) -> Int {
-  if had > @most { return max(had - haul, @most) }
+  if had > @most { return max(had - @haul, @most) }
   max(min(had + arriving / @parts, @most), @least)
 }
 
 fn Contraption.appetite(self, stretch: Int) -> Appetite {
   turn = stretch / 2
   if stretch == span_stretch(turn) {
-    return Appetite { least: @spans[turn].taut, most: @spans[turn].full }
+    // Tape that has come off a hook isn't hauled in until it has dropped.
+    haul = if @slip?.turn == turn { 0 } else { usual_haul }
+    return Appetite { least: @spans[turn].taut, most: @spans[turn].full, haul }
   }
 
   Appetite { most: min(@wanted_on(turn), fullest_coil), parts: 2 }
@@ -191,6 +194,7 @@ fn Contraption.lower_lamp(edit self, turn: Int) {
 fn Contraption.weigh(edit self) {
   for index in copy @route { @props[index].bear(@load_on(index)) }
   if @slip is some(slip) and @tick < slip.tick + slip_ticks { return }
+  @slip = none
   if @route.find_where(index => @props[index].is_giving_way()) is some(turn) { @give_way(turn) }
 }
 

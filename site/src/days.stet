@@ -34,5 +34,8 @@ pub fn Day.news(self) -> Int { @morning * yard }
 // end of it.
 pub fn Day.printed_at_lunch(self) -> Int { @printed_in_a_tick() * @lunch_ticks() }
 
+// It takes this much paper after the news to pile over his hat.
+pub fn Day.burial(self) -> Int { max(36 * yard, @printed_at_lunch() + 6 * yard) }
+
 expect Day.monday.printed_at_lunch() == 12 * yard
 expect Day.friday.next() == Day.black_monday and Day.black_tuesday.next() is none

@@ -3,6 +3,7 @@ import ./act { Act, Verdict }
 import ./contraption { Contraption }
 import ./days { Day }
 import ./furniture { Kind, Piece }
+import ./playbill { house_rig }
 import ./rig { Rig }
 import ./tape { inch, yard }
 
@@ -29,4 +30,32 @@ pub fn performed(day: Day, rig: Rig) -> Verdict {
     if act.verdict is some(verdict) { return verdict }
     act.step()
   }
+}
+
+// One thing that a player might do to a rig.
+pub type Meddling =
+  | nudge(piece: u8, x: i8, y: i8)
+  | rethread(piece: u8, turn: u8)
+  | toggle(piece: u8)
+
+// Starts from the house's rig, and skips any change that the morning's tape is too short for, since
+// the ticker can't be started then.
+pub fn meddled_with(day: Day, changes: [Meddling]) -> Rig {
+  var rig = house_rig(day)
+  count = rig.pieces.size
+  for change in changes {
+    var next = rig
+    match change {
+      :nudge(piece, x, y) => {
+        index = Int(piece) % count
+        next.move(index, rig.pieces[index].x + 2 * Int(x), rig.pieces[index].y + 2 * Int(y))
+      }
+      :rethread(piece, turn) => next.thread(Int(piece) % count, Int(turn) % count)
+      :toggle(piece) => next.toggle(Int(piece) % count)
+    }
+
+    if next.length() <= day.news() { rig = next }
+  }
+
+  rig
 }

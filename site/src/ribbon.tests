@@ -1,0 +1,54 @@
+import ./days { Day }
+import ./furniture { hand, room_height, room_width, spout }
+import ./playbill { opening_rig }
+import ./staging { Meddling, meddled_with, threaded }
+
+fn expect_one_whole_ribbon(act: Act) {
+  drawn = strips(act)
+  printed = act.machine.tape.printed()
+  expect drawn.size == printed.ceil_div(yard)
+  expect distance(drawn[drawn.size - 1].path[0], spout) < 0.1
+
+  for at, strip in drawn {
+    expect strip.number == at
+    expect at == 0 or strip.path.last() == drawn[at - 1].path[0]
+    expect strip.path.all(spot => 0.0 <= spot.x <= room_width and 0.0 <= spot.y <= room_height)
+
+    // Each yard is drawn at its true length, to within half an inch.
+    expect (path_length(strip.path) - to_units(min(yard, printed - at * yard))).abs() < 2.0
+  }
+}
+
+test "any rig is drawn as one ribbon, with every inch in the room" (
+  day: Day,
+  changes: List<Meddling>,
+) {
+  set_time_limit(120s)
+  var act = Act(day, meddled_with(day, changes))
+  while act.verdict is none {
+    if act.machine.tick % 17 == 0 { expect_one_whole_ribbon(act) }
+    act.step()
+  }
+}
+
+test "a rig that's too long is drawn as far as the tape goes" {
+  act = Act(:monday, threaded([(:pulley, 1100, 100), (:pulley, 100, 100)]))
+  expect_one_whole_ribbon(act)
+  expect act.machine.tape.delivered() == 0
+}
+
+test "the red yard is drawn at his hand in the tick that stops him" {
+  var act = Act(:monday, opening_rig(:monday))
+  while act.verdict is none { act.step() }
+  red = strips(act)[9].path
+  expect distance(red[red.size - 1], hand) < 1.0
+}
+
+test "tape isn't stretched as it drops from a toppled hat stand" {
+  var act = Act(:monday, threaded([(:pulley, 186, 80), (:hat_stand, 290, 310)]))
+  while act.machine.slip is none { act.step() }
+  while act.machine.slip is not none {
+    expect_one_whole_ribbon(act)
+    act.step()
+  }
+}
