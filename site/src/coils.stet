@@ -37,7 +37,7 @@ pub fn on_clerk(hook: Point, length: F64) -> List<Point> {
   laid(length, hook, step => {
     if step == 0.0 { return hook }
     angle = step * 0.4
-    hook + point(-36.0 * angle.cos(), 46.0 + step * 0.85 + 9.0 * angle.sin())
+    hook + point(-36.0 * angle.cos(), 64.0 + step * 0.6 + 9.0 * angle.sin())
   })
 }
 

@@ -1,0 +1,45 @@
+// The tape, with its prices printed on it.
+import ../act { Act }
+import ../geometry { Point }
+import ../quotes { quote_at }
+import ../ribbon { strips }
+
+pub view Paper(act: Act) {
+  live day = act.day()
+  live yards = strips(act)
+
+  <g class="tape" aria-hidden="true">
+    for strip in @yards {
+      if strip.number != @day.morning {
+        <Yard number={strip.number} path={strip.path} words={quote_at(@day, strip.number).label()}/>
+      }
+    }
+
+    // The red yard is kept on top and the right way up, so that it can always be followed.
+    if @yards.get(@day.morning) is some(red) {
+      <g class="fatal">
+        <Yard
+          number={red.number}
+          path={rightward(red.path)}
+          words={quote_at(@day, red.number).label()}
+        />
+      </g>
+    }
+  </g>
+}
+
+view Yard(number: Int, path: List<Point>, words: Text) {
+  live outline = path_data(path)
+
+  <path class="edge" d={@outline}/>
+  <path class="strip" id="yard-{number}" d={@outline}/>
+  <text dy="4"><textPath href="#yard-{number}" startOffset="12">{words}</textPath></text>
+}
+
+fn rightward(path: [Point]) -> List<Point> {
+  if path[0].x > path[path.size - 1].x { path.reversed() } else { path }
+}
+
+pub fn path_data(path: [Point]) -> Text {
+  "M" + path.map(spot => "{spot.x.round_to(1)} {spot.y.round_to(1)}").join("L")
+}
