@@ -53,7 +53,7 @@
 .tape .edge { stroke: #3a3026; stroke-width: 16 }
 /* The round ends hide the joins between yards. */
 .tape .strip { stroke: var(--paper); stroke-width: 13.5; stroke-linecap: round }
-.tape text { fill: #2b2a4a; font: bold 12px var(--font-tape); letter-spacing: 1px; text-rendering: geometricPrecision }
+.tape text { fill: #2b2a4a; font: bold 12px var(--font-tape); letter-spacing: 1px; text-anchor: middle; text-rendering: geometricPrecision }
 .fatal .edge { stroke: #ffd96a; stroke-width: 21 }
 .fatal .strip { stroke: #e01e12; stroke-width: 16; stroke-linecap: butt }
 .fatal text { fill: #fff }

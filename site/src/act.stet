@@ -3,6 +3,10 @@ import ./broker { Broker }
 import ./contraption { Contraption }
 import ./days { Day }
 import ./rig { Rig }
+import ./tape { yard }
+
+// However lunch ends, the paper takes about this many ticks to pile over his hat.
+const burial_ticks = 240
 
 // How lunch ended, when, and how much tape was between the ticker and his hand just then.
 pub data Verdict { is_won: Bool, tick: Int, suspended: Int }
@@ -38,9 +42,17 @@ pub fn Act.day(self) -> Day { @broker.day }
 // How many ticks of lunch he has had.
 pub fn Act.eaten(self) -> Int { @verdict?.tick else @machine.tick }
 
+pub fn Act.is_over(self) -> Bool {
+  verdict = @verdict else return false
+  if verdict.is_won { return @machine.collapse >= burial_ticks }
+  @machine.tape.delivered() >= @day().news() + @day().burial()
+}
+
 // Plays one tick.
 pub fn Act.step(edit self) {
   claim @day() == old @day()
+  claim @machine.tape.printed() >= old @machine.tape.printed()
+  claim @machine.tape.delivered() >= old @machine.tape.delivered()
   claim old @verdict is none or @verdict == old @verdict
   claim if old @verdict is none and @verdict is some(verdict) {
     verdict.is_won == not @broker.is_stopped()
@@ -48,7 +60,12 @@ pub fn Act.step(edit self) {
   }
 
   day = @day()
-  @machine.run(day.printed_in_a_tick())
+  if @verdict is some(verdict) {
+    if not @is_over() { bury(edit @machine, day, verdict.is_won) }
+  } else {
+    @machine.run(day.printed_in_a_tick())
+  }
+
   @broker.read_to(@machine.tape.delivered())
   if @verdict is none and (@broker.is_stopped() or @machine.tick == day.lunch_ticks()) {
     @verdict = Verdict {
@@ -56,5 +73,15 @@ pub fn Act.step(edit self) {
       tick: @machine.tick,
       suspended: @machine.tape.suspended(),
     }
+  }
+}
+
+// After lunch the ticker runs wild. If he finished, the whole contraption comes down on him too.
+fn bury(edit machine: Contraption, day: Day, is_won: Bool) {
+  if is_won {
+    left_in_the_air = 8 * yard
+    machine.come_down((day.burial() - day.printed_at_lunch() + left_in_the_air) / burial_ticks)
+  } else {
+    machine.run(day.burial() / burial_ticks)
   }
 }

@@ -47,7 +47,8 @@ pub fn heap(day: Day, delivered: Int) -> List<Point> {
   good_news = laid(to_units(min(delivered, day.news())), hand, at_his_feet)
   if delivered <= day.news() { return good_news }
 
-  steps_to_hat = to_units(day.burial()) / 10.0
+  // A step of the track is a little under 12 units long, on average.
+  steps_to_hat = to_units(day.burial()) / 12.0
   good_news + laid(to_units(delivered - day.news()), hand, step => over_him(step, steps_to_hat))
 }
 

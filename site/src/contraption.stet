@@ -1,7 +1,7 @@
 // A rig in motion: how tape gathers in it, and what the weight of that tape does.
 import ./furniture { floor, hand, spout }
 import ./geometry { Point, distance, to_tape, to_units }
-import ./prop { Prop, fullest_coil, lamp_drop, lamp_trigger, pan_reach }
+import ./prop { Prop, fullest_coil, lamp_drop, lamp_trigger, pan_reach, sweep_ticks }
 import ./rig { Rig, taut_length }
 import ./sag { Sag, length_down_to }
 import ./tape { Tape, inch }
@@ -45,6 +45,7 @@ pub type Contraption {
   pub readonly spans: List<Span> = [],
   pub readonly slip: Slip? = none,
   pub readonly tick: Int = 0,
+  pub readonly collapse: Int = 0,  // How many ticks it has been coming down for.
 }
 
 pub fn span_stretch(turn: Int) -> Int { 2 * turn }
@@ -103,6 +104,23 @@ pub fn Contraption.run(edit self, printed: Int) {
   @weigh()
 }
 
+// Runs for one tick of the finale.
+pub fn Contraption.come_down(edit self, printed: Int) {
+  require printed >= 0
+  claim @tape.printed() >= old @tape.printed() and @tape.delivered() >= old @tape.delivered()
+
+  @tick += 1
+  @collapse += 1
+  @slip = none
+  for index in 0..@props.size { @props[index].fly_at_broker(index, @collapse) }
+  @spans = spans_along(@props, @route)
+
+  // Where flying furniture needs more tape than there is, it drags that out of the ticker.
+  var dragged = 0
+  for turn in 0..@spans.size { dragged += max(-@slack(turn), 0) }
+  @feed(printed + dragged)
+}
+
 // Each stretch keeps some of the tape that reaches it, and passes the rest on.
 fn Contraption.feed(edit self, printed: Int) {
   @tape.print(printed)
@@ -127,7 +145,14 @@ fn Appetite.keeps(self, had: Int, arriving: Int) -> Int {
 
 fn Contraption.appetite(self, stretch: Int) -> Appetite {
   turn = stretch / 2
-  if stretch == span_stretch(turn) {
+  is_span = stretch == span_stretch(turn)
+  if @collapse > 0 {
+    least = if is_span { @spans[turn].taut } else { 0 }
+    haul = if @collapse < sweep_ticks { 0 } else { @tape.held(stretch) / 40 }
+    return Appetite { least, most: least, haul }
+  }
+
+  if is_span {
     // Tape that has come off a hook isn't hauled in until it has dropped.
     haul = if @slip?.turn == turn { 0 } else { usual_haul }
     return Appetite { least: @spans[turn].taut, most: @spans[turn].full, haul }

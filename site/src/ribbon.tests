@@ -1,6 +1,6 @@
 import ./days { Day }
 import ./furniture { hand, room_height, room_width, spout }
-import ./playbill { opening_rig }
+import ./playbill { house_rig, opening_rig }
 import ./staging { Meddling, meddled_with, threaded }
 
 fn expect_one_whole_ribbon(act: Act) {
@@ -25,7 +25,7 @@ test "any rig is drawn as one ribbon, with every inch in the room" (
 ) {
   set_time_limit(120s)
   var act = Act(day, meddled_with(day, changes))
-  while act.verdict is none {
+  while not act.is_over() {
     if act.machine.tick % 17 == 0 { expect_one_whole_ribbon(act) }
     act.step()
   }
@@ -51,4 +51,15 @@ test "tape isn't stretched as it drops from a toppled hat stand" {
     expect_one_whole_ribbon(act)
     act.step()
   }
+}
+
+test "win or lose, the paper ends up over his hat" {
+  day = each(Day.all)
+  var act = Act(day, each(opening_rig(day), house_rig(day)))
+  while not act.is_over() { act.step() }
+  expect act.broker.is_stopped()
+
+  // The crown of his hat is at (1060, 250).
+  heap = coils.heap(day, act.machine.tape.delivered())
+  expect heap.any(spot => (spot.x - 1060.0).abs() < 30.0 and spot.y < 250.0)
 }

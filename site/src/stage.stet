@@ -21,11 +21,17 @@ pub view Stage() {
       <Diner day={show.day} eaten={show.act.eaten()}/>
       for index, prop in @machine.props key index {
         <g transform="translate({prop.hook.x} {prop.hook.y})">
-          <Figure prop={prop} tick={@machine.tick}/>
+          <Figure prop={prop} tick={@machine.tick} tumble={tumble(index, @machine.collapse)}/>
         </g>
       }
       <Paper act={show.act}/>
       <Face/>
     </svg>
   </div>
+}
+
+// Each prop ends up more or less head down, at an angle of its own.
+fn tumble(index: Int, collapse: Int) -> F64 {
+  degrees = F64(150 + index * 23 % 40) * (if index % 2 == 0 { -1.0 } else { 1.0 })
+  degrees * min(F64(collapse) / 95.0, 1.0)
 }

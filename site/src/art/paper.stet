@@ -1,8 +1,9 @@
 // The tape, with its prices printed on it.
 import ../act { Act }
-import ../geometry { Point }
+import ../geometry { Point, path_length, to_units }
 import ../quotes { quote_at }
 import ../ribbon { strips }
+import ../tape { yard }
 
 pub view Paper(act: Act) {
   live day = act.day()
@@ -31,9 +32,12 @@ pub view Paper(act: Act) {
 view Yard(number: Int, path: List<Point>, words: Text) {
   live outline = path_data(path)
 
+  // This is measured from the leading end, since the rest may still be in the ticker.
+  live middle = (path_length(path) - to_units(yard / 2)).round()
+
   <path class="edge" d={@outline}/>
   <path class="strip" id="yard-{number}" d={@outline}/>
-  <text dy="4"><textPath href="#yard-{number}" startOffset="12">{words}</textPath></text>
+  <text dy="4"><textPath href="#yard-{number}" startOffset={@middle}>{words}</textPath></text>
 }
 
 fn rightward(path: [Point]) -> List<Point> {

@@ -2,9 +2,10 @@
 import ../furniture { Kind, floor }
 import ../prop { Prop }
 
-pub view Figure(prop: Prop, tick: Int) {
-  <g class="inked" transform={pose(prop, tick)}>
-    if hangs(prop.kind) and prop.fell_at is none {
+// `tumble` is how far it has turned, in degrees, on its way to the broker.
+pub view Figure(prop: Prop, tick: Int, tumble: F64) {
+  <g class="inked" transform={pose(prop, tick, tumble)}>
+    if hangs(prop.kind) and prop.fell_at is none and tumble == 0.0 {
       <path class="cord" d="M0 -20V{24.0 - prop.hook.y}"/>
     }
     <Likeness prop={prop} tick={tick}/>
@@ -13,8 +14,9 @@ pub view Figure(prop: Prop, tick: Int) {
 
 fn hangs(kind: Kind) -> Bool { kind is :pulley | :fan | :drum | :lamp }
 
-fn pose(prop: Prop, tick: Int) -> Text {
-  fell_at = prop.fell_at else return "rotate({F64(tick).sin() * F64(min(prop.strain, 50)) / 20.0})"
+fn pose(prop: Prop, tick: Int, tumble: F64) -> Text {
+  wobble = F64(tick).sin() * F64(min(prop.strain, 50)) / 20.0
+  fell_at = prop.fell_at else return "rotate({wobble + tumble})"
   time = min(F64(tick - fell_at) / 30.0, 1.0)
   fallen = time * time
   height = floor - prop.hook.y
