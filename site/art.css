@@ -57,3 +57,19 @@
 .fatal .edge { stroke: #ffd96a; stroke-width: 21 }
 .fatal .strip { stroke: #e01e12; stroke-width: 16; stroke-linecap: butt }
 .fatal text { fill: #fff }
+
+.rigging .scene { touch-action: none }
+.rigging.can-grab { cursor: grab }
+.rigging.can-grab:active { cursor: grabbing }
+.to-come, .shortfall, .pull { fill: none; stroke-linecap: round; stroke-linejoin: round }
+.to-come { stroke: #fdf5dc99; stroke-width: 4; stroke-dasharray: 0 11 }
+.shortfall { stroke: #ff9a7a; stroke-width: 3; stroke-dasharray: 10 10 }
+.pull { stroke: #ffd96a; stroke-width: 5; stroke-dasharray: 14 10 }
+.handle { outline: none }
+.focus-ring { fill: transparent }
+.handle:focus-visible .focus-ring { stroke: #fff; stroke-width: 4 }
+.free-hook { fill: var(--ink); stroke: var(--paper); stroke-width: 4 }
+.gauge-track { fill: var(--ink) }
+.gauge { fill: none; stroke: #ffd96a; stroke-width: 4.5 }
+.gauge.strained { stroke: #ff5a3c }
+.turn { fill: var(--paper); font: bold 15px var(--font-tape); text-anchor: middle; letter-spacing: -1px }

@@ -1,10 +1,17 @@
+import ./rigging
 import ./show
 import ./stage { Stage }
 
 view Page() {
-  <main>
+  <main on.keydown.escape={rigging.let_go()}>
     <Stage/>
-    <button on.click={if show.is_rigging { show.start() } else { show.stop() }}>
+    <button disabled={not rigging.can_undo or not show.is_rigging} on.click={rigging.undo()}>
+      "Undo"
+    </button>
+    <button
+      disabled={rigging.is_too_long}
+      on.click={if show.is_rigging { show.start() } else { show.stop() }}
+    >
       if show.is_rigging { "Start the ticker" } else { "Back to the rigging" }
     </button>
   </main>

@@ -81,6 +81,22 @@ fn spans_along(props: [Prop], route: [Int]) -> List<Span> {
   spans
 }
 
+// Returns the loops that a rig will have once they've all gathered, if nothing gives way.
+pub fn planned_loops(rig: Rig) -> List<Sag> {
+  var props = rig.pieces.map(piece => Prop(piece))
+  for turn, index in rig.route {
+    if props[index].kind != :lamp { continue }
+    before = spans_along(props, rig.route)[turn]
+    if before.full - before.taut >= lamp_trigger {
+      props[index].start(0)
+      props[index].hook.y += F64(lamp_drop)
+    }
+  }
+
+  loops = spans_along(props, rig.route).filter(span => span.full > span.taut)
+  loops.map(span => Sag(span.from, span.to, to_units(span.full)))
+}
+
 pub fn Contraption.hanging(self, turn: Int) -> Int { @tape.held(span_stretch(turn)) }
 
 pub fn Contraption.wound(self, turn: Int) -> Int { @tape.held(coil_stretch(turn)) }

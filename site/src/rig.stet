@@ -50,6 +50,17 @@ pub fn Rig.move(edit self, index: Int, x: Int, y: Int) {
   @pieces[index] = moved
 }
 
+// Moves a piece by one step, or by as many as it takes to get past whatever is in the way.
+pub fn Rig.nudge(edit self, index: Int, right: Int, down: Int) {
+  require 0 <= index < @pieces.size
+
+  start = copy @pieces[index]
+  for steps in 1..=40 {
+    @move(index, start.x + right * steps, start.y + down * steps)
+    if @pieces[index] != start { return }
+  }
+}
+
 pub fn Rig.unthread(edit self, index: Int) {
   claim @pieces == old @pieces and not @route.has(index)
 

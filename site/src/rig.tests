@@ -36,6 +36,13 @@ test "a piece can't be put on top of another" {
   expect Rig.arranged([rig.pieces[0], rig.pieces[0]]) is none
 }
 
+test "a nudge hops over a piece that's in the way" {
+  var rig = sample()
+  rig.move(0, 640, 310)
+  rig.nudge(0, 10, 0)
+  expect rig.pieces[0].x == 760
+}
+
 test "a rig's length is that of its straight runs, and a little for the droop" {
   var rig = sample()
   expect rig.length() / inch == 207  // It's 826 units from the spout to the hand.

@@ -1,18 +1,20 @@
-// The page's state: which day it is, how that's rigged, and the act, if it's on.
+// The state of the performance.
 import ./act { Act }
-import ./days { Day, ticks_a_second }
-import ./playbill { opening_rig }
+import ./days { ticks_a_second }
+import ./rigging
 
-pub var day = Day.monday
-pub var rig = opening_rig(:monday)
 var performance: Act? = none
 
 pub live is_rigging = @performance is none
 
 // While it's being rigged, the room shows the act as it would begin.
-pub live act = @performance else Act(@day, @rig)
+pub live act = @performance else Act(rigging.day, rigging.rig)
 
-pub fn start() { @performance = Act(@day, @rig) }
+pub fn start() {
+  rigging.let_go()
+  if not rigging.is_too_long { @performance = Act(rigging.day, rigging.rig) }
+}
+
 pub fn stop() { @performance = none }
 
 // Frames only decide how many whole ticks are played, so they can't change what happens.

@@ -1,0 +1,75 @@
+import test_tabs { css, open_tab }
+import ./audience { place_of, point_in_room, turns }
+
+with test_tabs
+
+test "a click threads a piece, a drag moves it, and Undo takes back each in one step" {
+  tab = open_tab("/")
+  point_in_room(tab, 770, 540)
+  tab.pointer_down()
+  tab.pointer_up()
+  expect turns(tab) == ["1", "", "2"] and tab.count(css(".to-come")) == 2
+
+  tab.pointer_down()
+  point_in_room(tab, 820, 500)
+  point_in_room(tab, 1100, 500)
+  tab.pointer_up()
+  expect place_of(tab, "Hat stand 2") == "translate(870 310)" and turns(tab) == ["1", "", "2"]
+
+  tab.click("Undo")
+  expect place_of(tab, "Hat stand 2") == "translate(770 310)" and turns(tab) == ["1", "", "2"]
+  tab.click("Undo")
+  expect turns(tab) == ["1", "", ""] and tab.is_disabled("Undo")
+}
+
+test "the tape can be pulled over a hook" {
+  tab = open_tab("/")
+  point_in_room(tab, 236, 362)
+  tab.pointer_down()
+  point_in_room(tab, 560, 110)
+  expect tab.count(css(".pull")) == 1
+  tab.pointer_up()
+  expect turns(tab) == ["2", "1", ""] and tab.count(css(".pull")) == 0
+}
+
+test "Escape abandons a drag" {
+  tab = open_tab("/")
+  point_in_room(tab, 770, 540)
+  tab.pointer_down()
+  point_in_room(tab, 1100, 540)
+  expect place_of(tab, "Hat stand 2") == "translate(870 310)"
+  tab.press("escape")
+  point_in_room(tab, 1000, 540)
+  tab.pointer_up()
+  expect place_of(tab, "Hat stand 2") == "translate(770 310)" and tab.is_disabled("Undo")
+}
+
+test "the keyboard moves and threads a piece, but not while the ticker runs" {
+  tab = open_tab("/")
+  for key in ["right", "down", "down", "enter"] { tab.press_in("Pulley", key) }
+  expect place_of(tab, "Pulley") == "translate(570 130)" and turns(tab) == ["1", "2", ""]
+
+  tab.click("Start the ticker")
+  tab.focus("Pulley")
+  for key in ["left", "enter"] { tab.press(key) }
+  tab.click("Back to the rigging")
+  expect place_of(tab, "Pulley") == "translate(570 130)" and turns(tab) == ["1", "2", ""]
+}
+
+test "the ticker can't be started while the tape doesn't reach his hand" {
+  tab = open_tab("/")
+  for name in ["Hat stand 1", "Hat stand 2", "Hat stand 1"] { tab.press_in(name, "enter") }
+  expect tab.is_visible("No tape!") and tab.is_disabled("Start the ticker")
+  tab.click("Undo")
+  expect not tab.is_visible("No tape!") and not tab.is_disabled("Start the ticker")
+}
+
+test "a second finger doesn't take over a drag" {
+  tab = open_tab("/")
+  tab.finger_down(css(".scene"), 770, 540)
+  tab.finger_down(css(".scene"), 560, 110, finger: 2)
+  tab.finger_up(finger: 2)
+  tab.finger_move(css(".scene"), 1100, 540)
+  tab.finger_up()
+  expect place_of(tab, "Hat stand 2") == "translate(870 310)" and turns(tab) == ["1", "", ""]
+}
