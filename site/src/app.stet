@@ -1,10 +1,13 @@
+import widgets/tabs
 import ./rigging
 import ./show
 import ./stage { Stage }
+import ./tickets { Tickets }
 
 view Page() {
   <main on.keydown.escape={rigging.let_go()}>
-    <Stage/>
+    <Tickets/>
+    <tabs.Panel id="days"><Stage/></tabs.Panel>
     <button disabled={not rigging.can_undo or not show.is_rigging} on.click={rigging.undo()}>
       "Undo"
     </button>

@@ -1,12 +1,27 @@
 // Helpers for tests that use the page.
-import test_tabs { BrowserTab, css }
+import test_tabs { BrowserTab, css, open_tab }
 
 // Points at a spot in the room, in the picture's own units.
 pub fn point_in_room(tab: BrowserTab, x: F64, y: F64) { tab.point_at(css(".scene"), x, y) }
 
 pub fn place_of(tab: BrowserTab, name: Str) -> Text {
-  tab.attribute(name, "transform") else panic("{name} isn't on the stage")
+  tab.attribute(handle(name), "transform") else panic("{name} isn't on the stage")
 }
 
 // Returns the number on each piece's hook, which is blank for one that isn't threaded.
 pub fn turns(tab: BrowserTab) -> List<Text> { tab.texts(css(".handle")) }
+
+// Few frames make for quick tests, and the act is the same at any rate.
+pub fn open_page() -> BrowserTab {
+  tab = open_tab("/")
+  tab.set_frame_rate(5)
+  tab
+}
+
+pub fn choose_day(tab: BrowserTab, date: Int) { tab.click(css(".tickets b", text: "Oct. {date}")) }
+
+pub fn toggle(tab: BrowserTab, names: [Str]) {
+  for name in names { tab.press_in(handle(name), "enter") }
+}
+
+pub fn handle(name: Str) -> Text { css(".handle[aria-label='{name}']") }

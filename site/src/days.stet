@@ -1,4 +1,5 @@
 // The seven days of the engagement, in October 1929.
+import json { Json }
 import ./tape { inch, yard }
 
 // The act moves in ticks of a fixed length, whatever the screen's frame rate.
@@ -15,6 +16,8 @@ pub table Day    | title: Str       | date: Int | speed: Int | lunch: Int | morn
   black_monday   | "Black Monday"   | 28        | 63         | 28         | 20
   black_tuesday  | "Black Tuesday"  | 29        | 78         | 30         | 26
 }
+
+pub Day is Json
 
 claim every earlier: Day {
   every later: Day {

@@ -1,11 +1,13 @@
 // The state of the performance.
 import ./act { Act }
-import ./days { ticks_a_second }
+import ./days { Day, ticks_a_second }
 import ./rigging
+import ./tape { yard }
 
 var performance: Act? = none
 
 pub live is_rigging = @performance is none
+pub live is_over = @performance?.is_over() else false
 
 // While it's being rigged, the room shows the act as it would begin.
 pub live act = @performance else Act(rigging.day, rigging.rig)
@@ -17,9 +19,15 @@ pub fn start() {
 
 pub fn stop() { @performance = none }
 
+pub fn open(day: Day) {
+  if day == rigging.day { return }
+  stop()
+  rigging.turn_to(day)
+}
+
 // Frames only decide how many whole ticks are played, so they can't change what happens.
 task perform {
-  run while not @is_rigging
+  run while not @is_rigging and not @is_over
 
   var last_frame = await Window.next_frame(), ticks_due = 0.5
   loop {
@@ -28,9 +36,18 @@ task perform {
     // A hidden tab gets no frames, so a long gap counts as a short one.
     ticks_due += min(now - last_frame, 250.0) / 1000.0 * F64(ticks_a_second)
     last_frame = now
-    while ticks_due >= 1.0 {
-      if edit @performance is some(playing) { playing.step() }
-      ticks_due -= 1.0
-    }
+    play(ticks_due.floor().to_int_clamped())
+    ticks_due -= ticks_due.floor()
   }
+}
+
+fn play(ticks: Int) {
+  var playing = @performance else return
+  was_lunching = playing.verdict is none
+  for _ in 0..ticks { playing.step() }
+  if was_lunching and playing.verdict is some(verdict) and verdict.is_won {
+    rigging.record_win(verdict.suspended / yard)
+  }
+
+  @performance = playing
 }

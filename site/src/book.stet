@@ -1,0 +1,27 @@
+// What's remembered between visits.
+import json { Json }
+import ./days { Day }
+import ./playbill { opening_rig }
+import ./rig { Rig }
+
+// `records` has the most whole yards that were suspended on each day that's been won.
+pub data Book {
+  last_day: Day = :monday,
+  rigs: Map<Day, Rig> = Map(),
+  records: Map<Day, Int> = Map(),
+}
+
+pub Book is Json
+
+// A saved rig is passed over unless it has just the furniture that the day provides.
+pub fn Book.rig_for(self, day: Day) -> Rig {
+  opening = opening_rig(day)
+  if @rigs.get(day) is some(saved) and saved.kinds() == opening.kinds() { saved } else { opening }
+}
+
+pub fn Book.record_win(edit self, day: Day, yards: Int) {
+  claim @records.get(day) is some(record) and record >= yards
+  claim every won, record in old @records { @records.get(won) is some(now) and now >= record }
+
+  @records[day] = max(yards, @records.get(day) else yards)
+}

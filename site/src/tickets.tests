@@ -1,0 +1,62 @@
+import test_tabs { css, wait }
+import ./audience { choose_day, open_page, toggle, turns }
+
+with test_tabs
+
+test "each day keeps its own rig, through a reload too, and Undo stays within the day" {
+  tab = open_page()
+  toggle(tab, ["Pulley"])
+  choose_day(tab, 22)
+  expect turns(tab) == ["", "", "", "", ""] and tab.is_disabled("Undo")
+  toggle(tab, ["Ceiling fan"])
+  tab.reload()
+  expect turns(tab) == ["", "1", "", "", ""]
+  choose_day(tab, 21)
+  expect turns(tab) == ["1", "2", ""]
+}
+
+test "a win is marked on its ticket, and a loss isn't" {
+  tab = open_page()
+  tab.click("Start the ticker")
+  wait(17s)
+  expect tab.count(css(".record")) == 0
+  tab.click("Back to the rigging")
+  toggle(tab, ["Pulley", "Hat stand 2"])
+  tab.click("Start the ticker")
+  wait(17s)
+  tab.reload()
+  expect tab.texts(css(".tickets small"))[..2] == ["★ 12 yd", "Tuesday"]
+}
+
+test "going to another day stops the act, and wins nothing" {
+  tab = open_page()
+  toggle(tab, ["Pulley", "Hat stand 2"])
+  tab.click("Start the ticker")
+  wait(15s)
+  choose_day(tab, 29)
+  wait(5s)
+  expect tab.is_visible("Start the ticker") and tab.count(css(".record")) == 0
+}
+
+test "Undo doesn't erase what another tab has done" {
+  (one, other) = (open_page(), open_page())
+  toggle(one, ["Pulley"])
+  toggle(other, ["Hat stand 2"])
+  expect turns(one) == ["1", "2", "3"] and one.is_disabled("Undo")
+}
+
+test "a saved rig that couldn't have been built is ignored" {
+  tab = open_page()
+  toggle(tab, ["Pulley"])
+  saved = tab.stored(:local, "uninformed-broker") else panic("nothing was saved")
+  tab.store(:local, "uninformed-broker", saved.replace("[0,1]", each("[1,1]", "[1,7]")))
+  tab.reload()
+  expect turns(tab) == ["1", "", ""]
+}
+
+test "the page can be played when nothing can be saved" {
+  tab = open_page()
+  tab.set_storage_full(true)
+  toggle(tab, ["Pulley", "Hat stand 2"])
+  expect turns(tab) == ["1", "2", "3"]
+}
