@@ -1,5 +1,6 @@
 @import "stet/look";
 @import "./art.css";
+@import "./poster.css";
 
 @palette { color: #a8231a; gray: warm }
 
@@ -14,4 +15,33 @@
   --teal: #235a5c;
   --font-sans: "Century Schoolbook", Georgia, "Liberation Serif", serif;
   --font-tape: "Courier New", "Liberation Mono", monospace;
+}
+
+body {
+  padding: 10px;
+  color: var(--ink);
+  background: repeating-linear-gradient(90deg, #7d1a14 0 56px, #6a1510 56px 112px);
+}
+
+button:not([role="tab"], .sortable-handle) {
+  border: 2px solid var(--ink);
+  border-radius: 2px;
+  background: var(--paper);
+  color: var(--ink);
+  font-weight: bold;
+
+  &:hover:enabled, &[aria-pressed="true"] { background: var(--gold) }
+  &:disabled { opacity: 0.45 }
+
+  &.primary {
+    min-height: 2.75rem;
+    background: var(--red);
+    color: var(--paper);
+    box-shadow: 3px 3px 0 var(--ink);
+    font-size: 1rem;
+    letter-spacing: 0.08em;
+    text-transform: uppercase;
+  }
+
+  &.primary:hover:enabled { background: #c52c20 }
 }

@@ -1,0 +1,45 @@
+// The management's words.
+import ./act { Act, Verdict }
+import ./days { Day, ticks_a_second }
+import ./lunch { course_at }
+import ./quotes { quote_at }
+import ./rig { Rig }
+
+pub table billing(yards: Int) -> Str {
+  0..=8   => "A modest exhibition of"
+  9..=14  => "Positively, and in full view,"
+  15..=22 => "Without the aid of a net,"
+  23..=31 => "Against the advice of his bankers,"
+  32..=43 => "Never before attempted indoors,"
+  44..=59 => "The nervous are asked to withdraw:"
+  else    => "In defiance of Nature and the Exchange,"
+}
+
+pub fn report(day: Day, verdict: Verdict) -> Text {
+  news = quote_at(day, day.morning).label()
+  if verdict.is_won {
+    return "He finished his coffee. {news} arrived afterward, with the furniture."
+  }
+
+  course = course_at(day, verdict.tick).name
+  tenths = max(((day.lunch_ticks() - verdict.tick) * 10).ceil_div(ticks_a_second), 1)
+  "{news} reached him during the {course}, {tenths / 10}.{tenths % 10} seconds too soon."
+}
+
+// Returns what went wrong with the furniture during lunch, so that the player can mend it.
+pub fn mishaps(act: Act, rig: Rig) -> List<Text> {
+  var found = List<(Int, Text)>()
+  for index, prop in act.machine.props {
+    if prop.fell_at is some(tick) and tick <= act.eaten() {
+      found.push((tick, "{rig.name_of(index)} gave way under more than {prop.kind.bears} yards."))
+    } else if prop.kind == :clerk and rig.route.has(index) {
+      if (prop.started_at else act.eaten()) >= act.eaten() {
+        found.push((act.eaten(), "The clerk slept through it."))
+      } else if prop.wakefulness(act.eaten()) == :dizzy {
+        found.push((act.eaten(), "The clerk was woken too early, and came unwound."))
+      }
+    }
+  }
+
+  found.sorted_by(((tick, _)) => tick).map(((_, words)) => words)
+}

@@ -1,0 +1,47 @@
+// The parts of the poster that frame the act.
+import ./act { Verdict }
+import ./art/lettering { Lettering }
+import ./patter
+import ./rigging
+import ./show
+import ./tape { yard }
+
+pub view Masthead() {
+  <header class="masthead">
+    <p>"Wall Street" <b>"Seven days only"</b> "October 1929"</p>
+    <h1><Lettering words="The Great Uninformed Broker"/></h1>
+    <p>"He lunches!" <b>"He knows nothing"</b> "See him not hear"</p>
+  </header>
+}
+
+// The bill follows the tape until lunch ends, and then stands.
+pub view Billing() {
+  live yards = (show.act.verdict?.suspended else show.act.machine.tape.suspended()) / yard
+
+  <p class="billing">
+    <i>{patter.billing(@yards)}</i>
+    <strong><Lettering words="{@yards} yards suspended"/></strong>
+    <i class="wanted">
+      <b>"{rigging.day.printed_at_lunch() / yard} are wanted"</b>
+      " by the end of his coffee"
+    </i>
+  </p>
+}
+
+pub view Notice(verdict: Verdict) {
+  <section class="notice" class.won={verdict.is_won}>
+    <h2>
+      <Lettering words={if verdict.is_won { "Uninformed" } else { "Informed" }}/>
+    </h2>
+    <p>{patter.report(rigging.day, verdict)}</p>
+    if not verdict.is_won {
+      // The first mishap tends to cause the rest.
+      if patter.mishaps(show.act, rigging.rig).first() is some(mishap) { <p>{mishap}</p> }
+      <button class="primary" on.click={show.stop()}>"Rig it again"</button>
+    } else if rigging.day.next() is some(tomorrow) {
+      <button class="primary" on.click={show.open(tomorrow)}>"On to {tomorrow.title}"</button>
+    } else {
+      <p>"This concludes the engagement, and the nineteen-twenties."</p>
+    }
+  </section>
+}
