@@ -1,6 +1,7 @@
 @import "stet/look";
 @import "./art.css";
 @import "./poster.css";
+@import "./wings.css";
 
 @palette { color: #a8231a; gray: warm }
 

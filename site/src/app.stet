@@ -1,6 +1,7 @@
 // A game in which ticker tape is strung round an office, to keep the news of the 1929 crash from a
 // broker until he has finished his lunch.
 import widgets/tabs
+import ./wings { Wings }
 import ./poster { Billing, Masthead, Notice }
 import ./rigging
 import ./show
@@ -19,17 +20,7 @@ view Page() {
         </div>
         <Billing/>
       </div>
-      <aside class="wings">
-        <button disabled={not rigging.can_undo or not show.is_rigging} on.click={rigging.undo()}>
-          "Undo"
-        </button>
-        <button
-          disabled={rigging.is_too_long}
-          on.click={if show.is_rigging { show.start() } else { show.stop() }}
-        >
-          if show.is_rigging { "Start the ticker" } else { "Back to the rigging" }
-        </button>
-      </aside>
+      <Wings/>
     </tabs.Panel>
   </main>
 }

@@ -5,6 +5,18 @@ import ./lunch { course_at }
 import ./quotes { quote_at }
 import ./rig { Rig }
 
+pub table introduction(day: Day) -> Str {
+  :monday         => "Keep the red price from his hand until he has had his coffee. A loop gathers before each hat stand."
+  :tuesday        => "A fan throws a loop after itself. High loops hold more, and weigh more: mind what each piece bears."
+  :wednesday      => "The drum winds on a yard for each yard of slack that hangs from it. Give it a loop on both sides."
+  :black_thursday => "Put the lever under a loop. Its bell sets the clerk spinning for eight seconds, so wake him late."
+  :friday         => "A lamp sinks under the loop before it, and lowers the next loop into place. One can bring on another."
+  :black_monday   => "The hat stands have been sold to meet a margin call. The management regrets nothing."
+  :black_tuesday  => "Sixteen million shares, and the entire company in one ring. Positively his last lunch."
+}
+
+pub fn in_tenths(tenths: Int) -> Text { "{tenths / 10}.{tenths % 10}" }
+
 pub table billing(yards: Int) -> Str {
   0..=8   => "A modest exhibition of"
   9..=14  => "Positively, and in full view,"
@@ -23,7 +35,7 @@ pub fn report(day: Day, verdict: Verdict) -> Text {
 
   course = course_at(day, verdict.tick).name
   tenths = max(((day.lunch_ticks() - verdict.tick) * 10).ceil_div(ticks_a_second), 1)
-  "{news} reached him during the {course}, {tenths / 10}.{tenths % 10} seconds too soon."
+  "{news} reached him during the {course}, {in_tenths(tenths)} seconds too soon."
 }
 
 // Returns what went wrong with the furniture during lunch, so that the player can mend it.

@@ -1,6 +1,7 @@
 // The parts of the poster that frame the act.
 import ./act { Verdict }
 import ./art/lettering { Lettering }
+import ./days { Day }
 import ./patter
 import ./rigging
 import ./show
@@ -37,11 +38,18 @@ pub view Notice(verdict: Verdict) {
     if not verdict.is_won {
       // The first mishap tends to cause the rest.
       if patter.mishaps(show.act, rigging.rig).first() is some(mishap) { <p>{mishap}</p> }
-      <button class="primary" on.click={show.stop()}>"Rig it again"</button>
+      <button class="primary" on.click={leave_for(rigging.day)}>"Rig it again"</button>
     } else if rigging.day.next() is some(tomorrow) {
-      <button class="primary" on.click={show.open(tomorrow)}>"On to {tomorrow.title}"</button>
+      <button class="primary" on.click={leave_for(tomorrow)}>"On to {tomorrow.title}"</button>
     } else {
       <p>"This concludes the engagement, and the nineteen-twenties."</p>
     }
   </section>
+}
+
+// The notice goes, so the focus moves on to the button that's wanted next.
+fn leave_for(day: Day) {
+  show.stop()
+  show.open(day)
+  Window.focus("start")
 }

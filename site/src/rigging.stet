@@ -56,6 +56,7 @@ fn change(make_change: fn(edit Rig)) {
 }
 
 pub fn toggle(index: Int) { change(it => it.toggle(index)) }
+pub fn thread(index: Int, turn: Int) { change(it => it.thread(index, turn)) }
 pub fn nudge(index: Int, right: Int, down: Int) { change(it => it.nudge(index, right, down)) }
 
 pub fn undo() {

@@ -5,6 +5,7 @@ import ./rigging
 import ./tape { yard }
 
 var performance: Act? = none
+pub var is_hurried = false
 
 pub live is_rigging = @performance is none
 pub live is_over = @performance?.is_over() else false
@@ -12,12 +13,17 @@ pub live is_over = @performance?.is_over() else false
 // While it's being rigged, the room shows the act as it would begin.
 pub live act = @performance else Act(rigging.day, rigging.rig)
 
+// Only lunch is hurried, since the ending is worth seeing.
+live pace = if @is_hurried and @act.verdict is none { 4 } else { 1 }
+
 pub fn start() {
   rigging.let_go()
   if not rigging.is_too_long { @performance = Act(rigging.day, rigging.rig) }
 }
 
 pub fn stop() { @performance = none }
+
+pub fn toggle_hurry() { @is_hurried = not @is_hurried }
 
 pub fn open(day: Day) {
   if day == rigging.day { return }
@@ -34,7 +40,7 @@ task perform {
     now = await Window.next_frame()
 
     // A hidden tab gets no frames, so a long gap counts as a short one.
-    ticks_due += min(now - last_frame, 250.0) / 1000.0 * F64(ticks_a_second)
+    ticks_due += min(now - last_frame, 250.0) / 1000.0 * F64(ticks_a_second * @pace)
     last_frame = now
     play(ticks_due.floor().to_int_clamped())
     ticks_due -= ticks_due.floor()

@@ -1,5 +1,5 @@
 import test_tabs { css, open_tab }
-import ./audience { place_of, point_in_room, turns }
+import ./audience { handle, place_of, point_in_room, toggle, turns }
 
 with test_tabs
 
@@ -46,11 +46,11 @@ test "Escape abandons a drag" {
 
 test "the keyboard moves and threads a piece, but not while the ticker runs" {
   tab = open_tab("/")
-  for key in ["right", "down", "down", "enter"] { tab.press_in("Pulley", key) }
+  for key in ["right", "down", "down", "enter"] { tab.press_in(handle("Pulley"), key) }
   expect place_of(tab, "Pulley") == "translate(570 130)" and turns(tab) == ["1", "2", ""]
 
   tab.click("Start the ticker")
-  tab.focus("Pulley")
+  tab.focus(handle("Pulley"))
   for key in ["left", "enter"] { tab.press(key) }
   tab.click("Back to the rigging")
   expect place_of(tab, "Pulley") == "translate(570 130)" and turns(tab) == ["1", "2", ""]
@@ -58,7 +58,7 @@ test "the keyboard moves and threads a piece, but not while the ticker runs" {
 
 test "the ticker can't be started while the tape doesn't reach his hand" {
   tab = open_tab("/")
-  for name in ["Hat stand 1", "Hat stand 2", "Hat stand 1"] { tab.press_in(name, "enter") }
+  toggle(tab, ["Hat stand 1", "Hat stand 2", "Hat stand 1"])
   expect tab.is_visible("No tape!") and tab.is_disabled("Start the ticker")
   tab.click("Undo")
   expect not tab.is_visible("No tape!") and not tab.is_disabled("Start the ticker")

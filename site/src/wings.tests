@@ -1,0 +1,70 @@
+import test_tabs { css, wait }
+import ./audience { choose_day, open_page, toggle, turns }
+
+with test_tabs
+
+test "the tape that's left goes down as it's threaded, until there's too little" {
+  tab = open_page()
+  toggle(tab, ["Hat stand 1"])
+
+  // That's 9 less 5.76.
+  expect tab.texts(css(".tape-left")) == ["3.2 yards of tape left to thread"]
+
+  // The runs are 645, 430 and 626 units, which with their droop is 11.86 yards.
+  toggle(tab, ["Hat stand 2", "Hat stand 1"])
+  expect tab.texts(css(".tape-left")) == ["2.9 yards of tape too few"]
+}
+
+test "dragging a row of the running order threads the tape that way" {
+  tab = open_page()
+  toggle(tab, ["Hat stand 2", "Pulley"])
+  expect tab.texts(css(".stop span")) == ["Hat stand 1", "Hat stand 2", "Pulley"]
+  expect tab.texts(css(".stop small")) == ["bears 4 yd", "bears 4 yd", "bears 7 yd"]
+
+  tab.focus(css(".order li:first-child button"))
+  for key in ["space", "down", "down", "space"] { tab.press(key) }
+  expect tab.texts(css(".stop span")) == ["Hat stand 2", "Pulley", "Hat stand 1"]
+  expect turns(tab) == ["3", "2", "1"]
+}
+
+test "Reset and Show me a way can each be undone" {
+  tab = open_page()
+  toggle(tab, ["Hat stand 2"])
+  tab.click("Show me a way")
+  expect turns(tab) == ["1", "2", "3"]
+  tab.click("Reset")
+  tab.click("Reset")
+  expect turns(tab) == ["1", "", ""]
+  tab.click("Undo")
+  tab.click("Undo")
+  expect turns(tab) == ["1", "", "2"]
+}
+
+test "the panel follows his lunch and his reading, and both stop when he does" {
+  tab = open_page()
+  toggle(tab, ["Hat stand 1"])
+  tab.click("Start the ticker")
+  wait(4500ms)
+
+  // He began with 3.24 yards read, and has had three quarters of a yard in each second since.
+  expect tab.texts(css(".reading li"))
+    == ["ANACONDA 110¾", "GEN.MOTORS 62¾", "AM.TEL 282½", "AUBURN 339¼"]
+  expect tab.texts(css("h3 small")) == ["12 s to go", "2 good prices to come"]
+  expect tab.texts(css(".fare [aria-current=true]")) == ["Soup"]
+
+  wait(20s)
+  expect tab.texts(css(".reading li")).last() == "NY.CENTRAL 43" and tab.count(css(".ruinous")) == 1
+  expect tab.texts(css("h3 small")) == ["9 s to go", "0 good prices to come"]
+  expect tab.texts(css(".fare [aria-current=true]")) == ["Chop"]
+}
+
+test "the way that's shown wins the day" {
+  set_time_limit(120s)
+  tab = open_page()
+  choose_day(tab, each(21, 22, 23, 24, 25, 28, 29))
+  tab.click("Show me a way")
+  tab.click("Start the ticker")
+  tab.click("Hurry")
+  wait(13s)
+  expect tab.texts(css(".notice h2")) == ["Uninformed"]
+}

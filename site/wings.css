@@ -1,0 +1,76 @@
+/* The panel takes its height from the stage beside it, and a long running order scrolls. */
+.wings {
+  display: flex;
+  flex-direction: column;
+  gap: 12px;
+  min-height: 490px;
+  contain: size;
+  font-size: 0.95rem;
+  line-height: 1.25;
+
+  h2, h3, p, ol { margin: 0 }
+  ol { padding: 0; list-style: none }
+  header, .introduction { text-align: center }
+  h2 { color: var(--red); font-size: 1.4rem; font-weight: bold; letter-spacing: 0.06em; text-transform: uppercase }
+  .terms { margin-bottom: 4px; color: var(--teal); font-size: 0.85rem; font-style: italic }
+  > .primary { flex: none }
+
+  h3 {
+    display: flex;
+    justify-content: space-between;
+    align-items: baseline;
+    margin-bottom: 5px;
+    border-bottom: 3px double var(--ink);
+    font-size: 0.8rem;
+    font-weight: bold;
+    letter-spacing: 0.12em;
+    text-transform: uppercase;
+  }
+
+  small { color: var(--teal); font: italic 0.85rem var(--font-sans); letter-spacing: 0; text-transform: none }
+}
+
+.tape-left, .fare li { position: relative; isolation: isolate; text-align: center }
+.fill { position: absolute; inset: 0 auto 0 0; z-index: -1; background: #ecc660 }
+.tape-left { padding: 3px; border: 1.5px solid var(--ink); background: var(--paper) }
+.tape-left.short { color: var(--paper); font-weight: bold }
+.tape-left.short .fill { background: var(--red) }
+
+.order { flex: 1; min-height: 0; overflow-y: auto }
+.order ul { gap: 0 }
+.order li { min-height: 0; margin: 0; padding: 0; border: 0; background: none; box-shadow: none }
+.order .how { margin-top: 8px; text-align: center }
+
+.stop {
+  display: flex;
+  flex: 1;
+  gap: 8px;
+  align-items: center;
+
+  b { width: 20px; border-radius: 50%; background: var(--ink); color: var(--paper); font: bold 12px/20px var(--font-tape); text-align: center }
+  small { margin-left: auto }
+}
+
+.tools { display: flex; gap: 5px; margin-top: auto }
+.tools button { flex: auto; padding-inline: 6px; font-size: 0.85rem }
+
+.fare li { margin: 0 0 2px; padding: 3px; background: #fdf5dc88; font-size: 1.05rem; font-style: italic }
+.fare li[aria-current="true"] { font-weight: bold }
+
+.reading li {
+  margin: 0 0 4px;
+  padding: 3px;
+  border-block: 1px solid #3a302666;
+  background: var(--paper);
+  font: bold 0.95rem var(--font-tape);
+  letter-spacing: 0.1em;
+  text-align: center;
+
+  &:not(:last-child) { color: #6d6555 }
+  &.ruinous { background: #d41a0f; color: #fff }
+}
+
+@media (max-width: 960px) {
+  .wings { min-height: 0; padding: 12px 8px 0; contain: none }
+  .wings > .primary, .tape-left { order: -1 }
+}
