@@ -88,7 +88,7 @@
   line-height: 1.2;
   text-align: center;
 
-  .lettering { height: 6.6cqw; filter: drop-shadow(2px 2px 0 var(--ink)) }
+  .lettering { height: 6.2cqw; filter: drop-shadow(2px 2px 0 var(--ink)) }
   b { display: block; color: #ffd96a; font-size: 1.3em; font-style: normal }
 }
 

@@ -18,11 +18,8 @@
   --font-tape: "Courier New", "Liberation Mono", monospace;
 }
 
-body {
-  padding: 10px;
-  color: var(--ink);
-  background: repeating-linear-gradient(90deg, #7d1a14 0 56px, #6a1510 56px 112px);
-}
+html { background: repeating-linear-gradient(90deg, #7d1a14 0 56px, #6a1510 56px 112px) }
+body { padding: 10px; background: none; color: var(--ink) }
 
 button:not([role="tab"], .sortable-handle) {
   border: 2px solid var(--ink);

@@ -2,6 +2,7 @@
 import ./broker { Broker }
 import ./contraption { Contraption }
 import ./days { Day }
+import ./prop { sweep_ticks }
 import ./rig { Rig }
 import ./tape { yard }
 
@@ -80,7 +81,9 @@ pub fn Act.step(edit self) {
 fn bury(edit machine: Contraption, day: Day, is_won: Bool) {
   if is_won {
     left_in_the_air = 8 * yard
-    machine.come_down((day.burial() - day.printed_at_lunch() + left_in_the_air) / burial_ticks)
+    wanted = day.burial() - day.printed_at_lunch() + left_in_the_air
+    is_falling = machine.collapse >= sweep_ticks
+    machine.come_down(if is_falling { wanted / (burial_ticks - sweep_ticks) } else { 0 })
   } else {
     machine.run(day.burial() / burial_ticks)
   }

@@ -55,19 +55,22 @@ pub fn Prop.bear(edit self, load: Int) {
 pub fn Prop.is_giving_way(self) -> Bool { @strain >= patience }
 
 // In the finale, everything is swept up over the broker's head for this many ticks, and then falls.
-pub const sweep_ticks = 70
+pub const sweep_ticks = 85
 
 // Props land all round him, by their numbers.
+const landings = [
+  point(975, 290), point(1125, 260), point(935, 400), point(1150, 370), point(900, 500),
+]
+
 pub fn Prop.fly_at_broker(edit self, number: Int, ticks: Int) {
   if @fell_at is not none { return }
-  side = if number % 2 == 0 { 1.0 } else { -1.0 }
-  landing = point(1060.0 + side * F64(55 + number * 17 % 40), F64(270 + number * 47 % 170))
+  landing = landings[number % landings.size] + point(-12, 24) * F64(number / landings.size)
 
-  pull = min(F64(ticks) * 0.0012, 0.1)
+  pull = min(F64(ticks * ticks) * 0.00002, 0.1)
   @strain = 0
   @hook.x += (landing.x - @hook.x) * pull
   @hook.y = if ticks < sweep_ticks {
-    @hook.y + (landing.y - 230.0 - @hook.y) * pull
+    @hook.y + (landing.y * 0.3 - @hook.y) * pull
   } else {
     min(@hook.y + F64(ticks - sweep_ticks) * 0.7, landing.y)
   }

@@ -57,8 +57,8 @@ view Furniture() {
 
 // Each prop ends up more or less head down, at an angle of its own.
 fn tumble(index: Int, collapse: Int) -> F64 {
-  degrees = F64(150 + index * 23 % 40) * (if index % 2 == 0 { -1.0 } else { 1.0 })
-  degrees * min(F64(collapse) / 95.0, 1.0)
+  time = min(F64(collapse) / 110.0, 1.0)
+  F64(125 + index * 47 % 60) * time * time
 }
 
 // This is what the keyboard and a screen reader know of a piece.

@@ -1,7 +1,7 @@
 // The poster's wood type. Each letter is a plain stroke, which is stretched to twice its height.
 // That leaves it with the heavy slabs and thin stems of a circus face, and needs no font.
 
-const advance = 43
+const advance = 46
 
 pub view Lettering(words: Str) {
   <span class="sr-only">{words}</span>
@@ -23,7 +23,7 @@ table strokes(letter: u8) -> Str {
   'H'  => "M-1 0H16M22 0H39M-1 40H16M22 40H39M7.5 0V40M30.5 0V40M8 20H30"
   'I'  => "M3 0H35M3 40H35M19 0V40"
   'K'  => "M-1 0H16M21 0H39M-1 40H16M22 40H40M7.5 0V40M31 0L9 24M18 16L31 40"
-  'M'  => "M-2 0H13M25 0H40M-2 40H12M26 40H40M4.5 0V40M33.5 0V40M9 0L19 28M29 0L19 28"
+  'M'  => "M-4 0H12M26 0H42M-4 40H12M26 40H42M3 0V40M35 0V40M9 0L19 22M29 0L19 22"
   'N'  => "M-1 0H14M22 0H39M-1 40H16M7.5 0V40M30.5 0V44.5M9 0L30 42"
   'O'  => "M6 9Q6 0 19 0T32 9V31Q32 40 19 40T6 31Z"
   'P'  => "M0 0H20Q33 0 33 11T20 23H9M9 0V40M0 40H22"

@@ -5,11 +5,17 @@ import ../prop { Prop }
 // `tumble` is how far it has turned, in degrees, on its way to the broker.
 pub view Figure(prop: Prop, tick: Int, tumble: F64) {
   <g class="inked" transform={pose(prop, tick, tumble)}>
-    if hangs(prop.kind) and prop.fell_at is none and tumble == 0.0 {
-      <path class="cord" d="M0 -20V{24.0 - prop.hook.y}"/>
-    }
+    if prop.fell_at is none and tumble == 0.0 { <Mounting prop={prop}/> }
     <Likeness prop={prop} tick={tick}/>
   </g>
+}
+
+view Mounting(prop: Prop) {
+  if hangs(prop.kind) {
+    <path class="cord" d="M0 -20V{24.0 - prop.hook.y}"/>
+  } else if prop.kind == :lever {
+    <path class="iron" d="M53 10H59V{floor - prop.hook.y - 8.0}l16 8h-38l16 -8Z"/>
+  }
 }
 
 fn hangs(kind: Kind) -> Bool { kind is :pulley | :fan | :drum | :lamp }
@@ -88,7 +94,6 @@ view Lamp(is_lit: Bool) {
 view Lever(prop: Prop, tick: Int) {
   live since = tick - (prop.started_at else tick)
 
-  <path class="iron" d="M53 10H59V{floor - prop.hook.y - 8.0}l16 8h-38l16 -8Z"/>
   <g transform="rotate({-3 * min(@since, 8)} 56 10)">
     <path class="wood" d="M-4 6H104V14H-4Z"/>
     <path class="brass" d="M-26 -2H26Q0 22 -26 -2Z"/>
