@@ -44,7 +44,6 @@
 .cord { fill: none; stroke: #c99a4a; stroke-width: 3 }
 .bentwood-edge { fill: none; stroke-width: 13 }
 .bentwood { fill: none; stroke: #c47f36; stroke-width: 8 }
-.rivets { fill: none; stroke-width: 4; stroke-dasharray: 0 14.92 }
 .cogs { fill: none; stroke-width: 10; stroke-dasharray: 8 6.66; stroke-linecap: butt }
 .lamplight { fill: #ffe58a33; stroke: none }
 .noise { fill: var(--paper); stroke: none; font-size: 24px; font-style: italic; text-anchor: middle }

@@ -122,7 +122,6 @@
 }
 
 @media (max-width: 640px) {
-  body { padding: 0 }
   .poster { padding: 8px 4px 16px; border: 0; box-shadow: none }
   .tickets { gap: 2px }
   .tickets [role="tab"] { min-height: 2.5rem; padding: 2px 0; font-size: 0.75rem; mask: none }

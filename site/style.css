@@ -2,6 +2,7 @@
 @import "./art.css";
 @import "./poster.css";
 @import "./wings.css";
+@import "./company.css";
 
 @palette { color: #a8231a; gray: warm }
 
@@ -20,6 +21,10 @@
 
 html { background: repeating-linear-gradient(90deg, #7d1a14 0 56px, #6a1510 56px 112px) }
 body { padding: 10px; background: none; color: var(--ink) }
+
+@media (max-width: 640px) {
+  body { padding: 0 }
+}
 
 button:not([role="tab"], .sortable-handle) {
   border: 2px solid var(--ink);

@@ -2,14 +2,15 @@
 // broker until he has finished his lunch.
 import widgets/tabs
 import ./wings { Wings }
+import ./company { Company }
+import ./keys
 import ./poster { Billing, Masthead, Notice }
-import ./rigging
 import ./show
 import ./stage { Stage }
 import ./tickets { Tickets }
 
 view Page() {
-  <main class="poster light" on.keydown.escape={rigging.let_go()}>
+  <main class="poster light" on.keydown={keys.press(event)}>
     <Masthead/>
     <Tickets/>
     <tabs.Panel id="days" class="house">
@@ -22,5 +23,6 @@ view Page() {
       </div>
       <Wings/>
     </tabs.Panel>
+    <Company/>
   </main>
 }

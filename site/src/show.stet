@@ -16,12 +16,16 @@ pub live act = @performance else Act(rigging.day, rigging.rig)
 // Only lunch is hurried, since the ending is worth seeing.
 live pace = if @is_hurried and @act.verdict is none { 4 } else { 1 }
 
-pub fn start() {
+fn start() {
   rigging.let_go()
   if not rigging.is_too_long { @performance = Act(rigging.day, rigging.rig) }
 }
 
 pub fn stop() { @performance = none }
+
+pub fn start_or_stop() {
+  if @is_rigging { start() } else { stop() }
+}
 
 pub fn toggle_hurry() { @is_hurried = not @is_hurried }
 

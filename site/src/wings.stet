@@ -20,7 +20,7 @@ pub view Wings() {
       id="start"
       class="primary"
       disabled={show.is_rigging and rigging.is_too_long}
-      on.click={if show.is_rigging { show.start() } else { show.stop() }}
+      on.click={show.start_or_stop()}
     >
       if show.is_rigging { "Start the ticker" } else { "Back to the rigging" }
     </button>

@@ -60,7 +60,9 @@ view HatStand() {
 view Pulley(tick: Int) {
   <path class="iron" d="M-7 -34H7L10 0H-10Z"/>
   <circle class="brass" r="25"/>
-  <circle class="rivets" r="19" transform="rotate({tick * 4})"/>
+  <path class="line" d="M-25 0H25M-12 -22L12 22M12 -22L-12 22" transform="rotate({tick * 4})"/>
+  <circle class="line fine" r="19"/>
+  <circle class="iron" r="6"/>
 }
 
 view Fan(tick: Int) {
