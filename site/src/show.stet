@@ -1,5 +1,7 @@
 // The state of the performance.
 import ./act { Act }
+import ./band
+import ./cues { cues_between }
 import ./days { Day, ticks_a_second }
 import ./rigging
 import ./tape { yard }
@@ -52,12 +54,14 @@ task perform {
 }
 
 fn play(ticks: Int) {
-  var playing = @performance else return
-  was_lunching = playing.verdict is none
-  for _ in 0..ticks { playing.step() }
-  if was_lunching and playing.verdict is some(verdict) and verdict.is_won {
+  before = @performance else return
+  var after = before
+  for _ in 0..ticks { after.step() }
+
+  for cue in cues_between(before, after) { band.play(cue) }
+  if before.verdict is none and after.verdict is some(verdict) and verdict.is_won {
     rigging.record_win(verdict.suspended / yard)
   }
 
-  @performance = playing
+  @performance = after
 }

@@ -1,5 +1,6 @@
 // The panel beside the stage. It has the rigger's tools, and then follows the lunch.
 import extra/sortable { Sortable }
+import ./band
 import ./days { ticks_a_second }
 import ./lunch { Course, course_at }
 import ./patter
@@ -34,6 +35,7 @@ pub view Wings() {
       <Reading/>
       <div class="tools">
         <button aria-pressed={show.is_hurried} on.click={show.toggle_hurry()}>"Hurry"</button>
+        <button aria-pressed={band.is_playing} on.click={band.toggle()}>"Sound"</button>
       </div>
     }
   </aside>

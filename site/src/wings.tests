@@ -68,3 +68,11 @@ test "the way that's shown wins the day" {
   wait(13s)
   expect tab.texts(css(".notice h2")) == ["Uninformed"]
 }
+
+test "the act plays to its end with the sound on" {
+  tab = open_page()
+  tab.click("Start the ticker")
+  for label in ["Sound", "Hurry"] { tab.click(label) }
+  wait(8s)
+  expect tab.attribute("Sound", "aria-pressed") == "true" and tab.is_visible("Rig it again")
+}
