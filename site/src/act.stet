@@ -51,6 +51,8 @@ pub fn Act.is_over(self) -> Bool {
 
 // Plays one tick.
 pub fn Act.step(edit self) {
+  claim never uses Clock
+  claim never uses Random
   claim @day() == old @day()
   claim @machine.tape.printed() >= old @machine.tape.printed()
   claim @machine.tape.delivered() >= old @machine.tape.delivered()

@@ -1,4 +1,4 @@
-import ./staging { performed, threaded }
+import ./staging { Meddling, meddled_with, performed, threaded }
 import ./tape { inch, yard }
 
 test "with nothing threaded, the news crosses the room at the ticker's speed" {
@@ -11,4 +11,14 @@ test "a day is won at the last tick of lunch, with more than its yards in the ai
   verdict = performed(:monday, rig)
   expect verdict.is_won and verdict.tick == 16 * 60 and verdict.suspended / yard == 12
   expect not performed(:tuesday, rig).is_won
+}
+
+test "any act ends, and its tape never has to stretch" (day: Day, changes: List<Meddling>) {
+  set_time_limit(120s)
+  var act = Act(day, meddled_with(day, changes))
+  while not act.is_over() {
+    act.step()
+    expect act.machine.tick < act.eaten() + 10 * 60
+    for turn in 0..act.machine.spans.size { expect act.machine.slack(turn) >= 0 }
+  }
 }

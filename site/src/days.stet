@@ -25,6 +25,9 @@ claim every earlier: Day {
   }
 }
 
+// The bill asks for a whole number of yards, so rounding can't mislead anyone.
+claim every day: Day { day.printed_at_lunch() % yard == 0 }
+
 pub fn Day.next(self) -> Day? { Day.all.get(Int(self) + 1) }
 pub fn Day.lunch_ticks(self) -> Int { @lunch * ticks_a_second }
 pub fn Day.printed_in_a_tick(self) -> Int { @speed * inch / ticks_a_second }
