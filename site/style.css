@@ -48,3 +48,6 @@ button:not([role="tab"], .sortable-handle) {
 
   &.primary:hover:enabled { background: #c52c20 }
 }
+
+/* A tooltip over the stage mustn't get in the way of a drag. */
+[role="tooltip"], .floating-panel:has([role="tooltip"]) { pointer-events: none }

@@ -1,6 +1,7 @@
 // A game in which ticker tape is strung round an office, to keep the news of the 1929 crash from a
 // broker until he has finished his lunch.
 import widgets/tabs
+import widgets/tooltips
 import ./wings { Wings }
 import ./company { Company }
 import ./keys
@@ -24,5 +25,6 @@ view Page() {
       <Wings/>
     </tabs.Panel>
     <Company/>
+    <tooltips.Tooltips delay={600ms}/>
   </main>
 }

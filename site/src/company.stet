@@ -4,6 +4,7 @@ import ./art/lettering { Lettering }
 import ./art/props { Likeness }
 import ./furniture { Kind, Piece }
 import ./keys
+import ./patter { talent }
 import ./prop { Prop }
 
 table stage_name(kind: Kind) -> Str {
@@ -14,16 +15,6 @@ table stage_name(kind: Kind) -> Str {
   :clerk     => "The Human Bobbin"
   :lever     => "The Sensitive Lever"
   :lamp      => "The Descending Lamp"
-}
-
-table talent(kind: Kind) -> Str {
-  :hat_stand => "Drags on the tape, so that a loop gathers before it."
-  :pulley    => "Gathers nothing, but holds up the far end of another's loop."
-  :fan       => "Flings the tape on, so that a loop gathers after it."
-  :drum      => "Winds on as much as the slack in its two loops, up to ten yards."
-  :clerk     => "At the bell, our clerk spins for eight seconds and winds on half of what comes. Then he gives it all back."
-  :lever     => "Rings the clerk's bell when a loop sags onto its pan."
-  :lamp      => "Sinks under two yards of slack before it, and lowers a loop after it."
 }
 
 // The part of each drawing that its portrait shows.

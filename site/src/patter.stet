@@ -1,6 +1,7 @@
 // The management's words.
 import ./act { Act, Verdict }
 import ./days { Day, ticks_a_second }
+import ./furniture { Kind }
 import ./lunch { course_at }
 import ./quotes { quote_at }
 import ./rig { Rig }
@@ -13,6 +14,16 @@ pub table introduction(day: Day) -> Str {
   :friday         => "A lamp sinks under the loop before it, and lowers the next loop into place. One can bring on another."
   :black_monday   => "The hat stands have been sold to meet a margin call. The management regrets nothing."
   :black_tuesday  => "Sixteen million shares, and the entire company in one ring. Positively his last lunch."
+}
+
+pub table talent(kind: Kind) -> Str {
+  :hat_stand => "Drags on the tape, so that a loop gathers before it."
+  :pulley    => "Gathers nothing, but holds up the far end of another's loop."
+  :fan       => "Flings the tape on, so that a loop gathers after it."
+  :drum      => "Winds on as much as the slack in its two loops, up to ten yards."
+  :clerk     => "At the bell, our clerk spins for eight seconds and winds on half of what comes. Then he gives it all back."
+  :lever     => "Rings the clerk's bell when a loop sags onto its pan."
+  :lamp      => "Sinks under two yards of slack before it, and lowers a loop after it."
 }
 
 pub fn in_tenths(tenths: Int) -> Text { "{tenths / 10}.{tenths % 10}" }

@@ -7,6 +7,7 @@ import ./art/paper { Paper }
 import ./art/props { Figure }
 import ./furniture { room_height, room_width }
 import ./geometry { Point, point }
+import ./patter { talent }
 import ./prop { Prop }
 import ./rigging
 import ./show
@@ -64,13 +65,16 @@ fn tumble(index: Int, collapse: Int) -> F64 {
 // This is what the keyboard and a screen reader know of a piece.
 view Handle(index: Int, prop: Prop) {
   live turn = rigging.rig.route.find(index)
+  live name = rigging.rig.name_of(index)
+  live is_idle = show.is_rigging and rigging.gesture is none
 
   <g
     class="handle"
     transform="translate({prop.hook.x} {prop.hook.y})"
     role="button"
     tabindex="0"
-    aria-label={rigging.rig.name_of(index)}
+    aria-label={@name}
+    data-tip={if @is_idle { some("{@name}. {talent(prop.kind)}") } else { none }}
     aria-pressed={@turn is not none}
     aria-disabled={not show.is_rigging}
     on.keydown={steer(index, event)}

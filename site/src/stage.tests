@@ -1,4 +1,4 @@
-import test_tabs { css, open_tab }
+import test_tabs { css, open_tab, role, wait }
 import ./audience { handle, place_of, point_in_room, toggle, turns }
 
 with test_tabs
@@ -72,4 +72,17 @@ test "a second finger doesn't take over a drag" {
   tab.finger_move(css(".scene"), 1100, 540)
   tab.finger_up()
   expect place_of(tab, "Hat stand 2") == "translate(870 310)" and turns(tab) == ["1", "", ""]
+}
+
+test "resting on a hook names its piece, until it's dragged" {
+  tab = open_tab("/")
+  point_in_room(tab, 770, 310)
+  wait(1s)
+  expect tab.texts(role(:tooltip))
+    == ["Hat stand 2. Drags on the tape, so that a loop gathers before it."]
+  point_in_room(tab, 770, 370)  // This is under the tooltip.
+  tab.pointer_down()
+  point_in_room(tab, 700, 310)
+  wait(1s)
+  expect tab.count(role(:tooltip)) == 0
 }
