@@ -64,7 +64,7 @@
 .to-come { stroke: #fdf5dc99; stroke-width: 4; stroke-dasharray: 0 11 }
 .shortfall { stroke: #ff9a7a; stroke-width: 3; stroke-dasharray: 10 10 }
 .pull { stroke: #ffd96a; stroke-width: 5; stroke-dasharray: 14 10 }
-.handle { outline: none }
+.handle { outline: none; opacity: 1; cursor: inherit }
 .focus-ring { fill: transparent }
 .handle:focus-visible .focus-ring { stroke: #fff; stroke-width: 4 }
 .free-hook { fill: var(--ink); stroke: var(--paper); stroke-width: 4 }

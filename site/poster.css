@@ -114,11 +114,17 @@
   &.won h2 { color: var(--red) }
 }
 
-@media (max-width: 960px) {
-  .masthead { grid-template-columns: 1fr }
+@media (max-width: 1180px), (max-height: 750px) {
+  .tickets [role="tab"] { flex-direction: column; align-items: center; padding-block: 3px; line-height: 1.15 }
+}
+
+@media (max-width: 1100px) {
+  .masthead { grid-template-columns: minmax(0, 44rem); justify-content: center }
   .masthead p { display: none }
+}
+
+@media (max-width: 960px) {
   .house { grid-template-columns: minmax(0, 1fr) }
-  .tickets [role="tab"] { flex-direction: column; align-items: center }
 }
 
 @media (max-width: 640px) {
