@@ -1,32 +1,12 @@
 // A rig in motion: how tape gathers in it, and what the weight of that tape does.
-import ./furniture { floor, hand, spout }
-import ./geometry { Point, distance, to_tape, to_units }
-import ./prop { Prop, fullest_coil, lamp_drop, lamp_trigger, pan_reach, sweep_ticks }
-import ./rig { Rig, taut_length }
-import ./sag { Sag, length_down_to }
+import ./geometry { Point }
+import ./prop { Prop, fullest_coil, lamp_drop, lamp_trigger, sweep_ticks }
+import ./rig { Rig }
+import ./spans { Span, spans_along }
 import ./tape { Tape, inch }
 
 // Slack that nothing holds back is hauled toward the broker by this much in a tick.
 const usual_haul = 2 * inch
-
-// The way from one hook to the next. It holds `taut` at the least, and gathers a loop until it
-// holds `full`.
-pub data Span { from: Point, to: Point, taut: Int, full: Int }
-
-fn Span.new(from: Point, to: Point, gathers: Bool) -> Span {
-  taut = taut_length(from, to)
-  Span {
-    from,
-    to,
-    taut,
-    full: if gathers { to_tape(length_down_to(from, to, floor)) } else { taut },
-  }
-}
-
-fn Span.reaches(self, pan: Point, length: Int) -> Bool {
-  curve = Sag(@from, @to, to_units(length))
-  curve.lowest_between(pan.x - pan_reach, pan.x + pan_reach) is some(level) and level >= pan.y
-}
 
 // Tape that's dropping from a hook, which was `part` of the way along what's now the span at
 // `turn`.
@@ -68,37 +48,7 @@ pub fn Contraption.new(rig: Rig, printed: Int) -> Contraption {
   Contraption { tape, props, route: rig.route, spans }
 }
 
-fn spans_along(props: [Prop], route: [Int]) -> List<Span> {
-  var spans = List<Span>(), from = spout, is_flung = false
-  for index in route {
-    prop = props[index]
-    spans.push(Span(from, prop.hook, is_flung or prop.gathers_before()))
-    from = prop.hook
-    is_flung = prop.gathers_after()
-  }
-
-  spans.push(Span(from, hand, is_flung))
-  spans
-}
-
-// Returns the loops that a rig will have once they've all gathered, if nothing gives way.
-pub fn planned_loops(rig: Rig) -> List<Sag> {
-  var props = rig.pieces.map(piece => Prop(piece))
-  for turn, index in rig.route {
-    if props[index].kind != :lamp { continue }
-    before = spans_along(props, rig.route)[turn]
-    if before.full - before.taut >= lamp_trigger {
-      props[index].start(0)
-      props[index].hook.y += F64(lamp_drop)
-    }
-  }
-
-  loops = spans_along(props, rig.route).filter(span => span.full > span.taut)
-  loops.map(span => Sag(span.from, span.to, to_units(span.full)))
-}
-
 pub fn Contraption.hanging(self, turn: Int) -> Int { @tape.held(span_stretch(turn)) }
-
 pub fn Contraption.wound(self, turn: Int) -> Int { @tape.held(coil_stretch(turn)) }
 pub fn Contraption.slack(self, turn: Int) -> Int { @hanging(turn) - @spans[turn].taut }
 
@@ -150,8 +100,7 @@ fn Contraption.feed(edit self, printed: Int) {
 }
 
 // A stretch wants from `least` to `most` of the tape, and keeps one part in `parts` of what
-// arrives.
-// If it has too much, it gives up `haul`.
+// arrives. If it has too much, it gives up `haul`.
 data Appetite { least: Int = 0, most: Int = 0, parts: Int = 3, haul: Int = usual_haul }
 
 fn Appetite.keeps(self, had: Int, arriving: Int) -> Int {
@@ -215,6 +164,7 @@ fn Contraption.is_pressed_on(self, pan: Point) -> Bool {
   false
 }
 
+// A lamp sinks only while there's slack on both sides, so that it never stretches the tape.
 fn Contraption.lower_lamp(edit self, turn: Int) {
   is_pulled = @slack(turn) >= lamp_trigger
   has_play = min(@slack(turn), @slack(turn + 1)) >= inch

@@ -1,3 +1,4 @@
+import ./furniture { floor }
 import ./geometry { to_units }
 import ./sag { Sag }
 import ./staging { run_for, strung }

@@ -10,7 +10,8 @@ const patience = 50
 // The most that can be wound on a drum, or on a clerk.
 pub const fullest_coil = 10 * yard
 
-pub const spin_seconds = 8
+// A clerk can spin for this long before he's dizzy.
+const spin_seconds = 8
 
 // A lamp sinks by `lamp_drop` once the loop before it has gathered `lamp_trigger`.
 pub const lamp_trigger = 2 * yard

@@ -1,8 +1,9 @@
 // Marks on the picture that help with the rigging.
-import ../contraption { Contraption, planned_loops }
+import ../contraption { Contraption }
 import ../furniture { hand }
 import ../grip { Grip }
 import ../rig { Rig }
+import ../spans { planned_loops }
 import ../tape { yard }
 import ./paper { path_data }
 

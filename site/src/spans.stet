@@ -1,0 +1,55 @@
+// The spans between a rig's hooks, and how much tape each has room for.
+import ./furniture { floor, hand, spout }
+import ./geometry { Point, to_tape, to_units }
+import ./prop { Prop, lamp_drop, lamp_trigger, pan_reach }
+import ./rig { Rig, taut_length }
+import ./sag { Sag, length_down_to }
+
+// The way from one hook to the next. It holds `taut` at the least, and gathers a loop until it
+// holds `full`.
+pub data Span { from: Point, to: Point, taut: Int, full: Int }
+
+fn Span.new(from: Point, to: Point, gathers: Bool) -> Span {
+  taut = taut_length(from, to)
+  Span {
+    from,
+    to,
+    taut,
+    full: if gathers { to_tape(length_down_to(from, to, floor)) } else { taut },
+  }
+}
+
+// Whether this length of tape would hang as low as a lever's pan, where it crosses that.
+pub fn Span.reaches(self, pan: Point, length: Int) -> Bool {
+  curve = Sag(@from, @to, to_units(length))
+  curve.lowest_between(pan.x - pan_reach, pan.x + pan_reach) is some(level) and level >= pan.y
+}
+
+pub fn spans_along(props: [Prop], route: [Int]) -> List<Span> {
+  var spans = List<Span>(), from = spout, is_flung = false
+  for index in route {
+    prop = props[index]
+    spans.push(Span(from, prop.hook, is_flung or prop.gathers_before()))
+    from = prop.hook
+    is_flung = prop.gathers_after()
+  }
+
+  spans.push(Span(from, hand, is_flung))
+  spans
+}
+
+// Returns the loops that a rig will have once they've all gathered, if nothing gives way.
+pub fn planned_loops(rig: Rig) -> List<Sag> {
+  var props = rig.pieces.map(piece => Prop(piece))
+  for turn, index in rig.route {
+    if props[index].kind != :lamp { continue }
+    before = spans_along(props, rig.route)[turn]
+    if before.full - before.taut >= lamp_trigger {
+      props[index].start(0)
+      props[index].hook.y += F64(lamp_drop)
+    }
+  }
+
+  loops = spans_along(props, rig.route).filter(span => span.full > span.taut)
+  loops.map(span => Sag(span.from, span.to, to_units(span.full)))
+}
