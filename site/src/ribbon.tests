@@ -63,3 +63,13 @@ test "win or lose, the paper ends up over his hat" {
   heap = coils.heap(day, act.machine.tape.delivered())
   expect heap.any(spot => (spot.x - 1060.0).abs() < 30.0 and spot.y < 250.0)
 }
+
+test "tape is wound round a drum's axle, and below the clerk's raised hand" {
+  var act = Act(:black_monday, house_rig(:black_monday))
+  while act.verdict is none { act.step() }
+
+  // The drum is second in the route, at (60, 140), and the clerk is fifth, at (810, 400).
+  (on_drum, on_clerk) = (stretch_path(act.machine, 3), stretch_path(act.machine, 9))
+  expect on_drum.size > 20 and on_drum.all(spot => (spot.x - 60.0).hypot(spot.y - 140.0) < 54.0)
+  expect on_clerk.size > 20 and on_clerk.all(spot => spot.y >= 400.0)
+}

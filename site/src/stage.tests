@@ -1,5 +1,5 @@
 import test_tabs { css, open_tab, role, wait }
-import ./audience { handle, place_of, point_in_room, toggle, turns }
+import ./audience { handle, open_page, place_of, point_in_room, toggle, turns }
 
 with test_tabs
 
@@ -60,6 +60,8 @@ test "the ticker can't be started while the tape doesn't reach his hand" {
   tab = open_tab("/")
   toggle(tab, ["Hat stand 1", "Hat stand 2", "Hat stand 1"])
   expect tab.is_visible("No tape!") and tab.is_disabled("Start the ticker")
+  tab.press("s")
+  expect tab.is_disabled("Start the ticker")
   tab.click("Undo")
   expect not tab.is_visible("No tape!") and not tab.is_disabled("Start the ticker")
 }
@@ -85,4 +87,26 @@ test "resting on a hook names its piece, until it's dragged" {
   point_in_room(tab, 700, 310)
   wait(1s)
   expect tab.count(role(:tooltip)) == 0
+}
+
+test "a click on the furniture does nothing while the ticker runs" {
+  tab = open_tab("/")
+  tab.click("Start the ticker")
+  point_in_room(tab, 770, 540)
+  tab.pointer_down()
+  tab.pointer_up()
+  tab.click("Back to the rigging")
+  expect turns(tab) == ["1", "", ""]
+}
+
+test "he eats until the news comes, and then his fork stays in the air" {
+  tab = open_page()
+  tab.click("Start the ticker")
+  var poses = List<Text?>()
+  for pause in [6s, 1s, 3s, 1s] {
+    wait(pause)
+    poses.push(tab.attribute(css(".eating-hand"), "transform"))
+  }
+
+  expect poses[0] != poses[1] and poses[2] == poses[3]
 }

@@ -45,6 +45,15 @@ test "Undo doesn't erase what another tab has done" {
   expect turns(one) == ["1", "2", "3"] and one.is_disabled("Undo")
 }
 
+test "a win goes to the day that was played, whichever another tab is showing" {
+  (one, other) = (open_page(), open_page())
+  one.click("Show me a way")
+  one.click("Start the ticker")
+  choose_day(other, 22)
+  wait(17s)
+  expect other.texts(css(".tickets small"))[..2] == ["★ 12 yd", "Tuesday"]
+}
+
 test "a saved rig that couldn't have been built is ignored" {
   tab = open_page()
   toggle(tab, ["Pulley"])
