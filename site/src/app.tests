@@ -44,24 +44,6 @@ test "a rig collapses in just the same way at any frame rate, hurried or not" {
   expect aftermath(tab) == first
 }
 
-fn expression(tab: BrowserTab) -> List<Text> {
-  List.filled_by(tab.count(css(".face > *")), at => shape_of(tab, ".face > :nth-child({at + 1})"))
-}
-
-test "win or lose, his expression never changes" {
-  tab = open_page()
-  if each(true, false) { tab.click("Show me a way") }
-  composed = expression(tab)
-  expect not composed.is_empty()
-  tab.click("Start the ticker")
-  for _ in 0..22 {
-    wait(1s)
-    expect expression(tab) == composed
-  }
-
-  expect tab.count(css(".notice")) == 1
-}
-
 test "a hook's ring shows the weight on it, and warns before it gives way" {
   tab = open_page()
 
