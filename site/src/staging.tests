@@ -32,6 +32,12 @@ pub fn performed(day: Day, rig: Rig) -> Verdict {
   }
 }
 
+pub fn played_out(day: Day, rig: Rig) -> Act {
+  var act = Act(day, rig)
+  while not act.is_over() { act.step() }
+  act
+}
+
 // One thing that a player might do to a rig.
 pub type Meddling =
   | nudge(piece: u8, x: i8, y: i8)

@@ -1,0 +1,73 @@
+import test_tabs { BrowserTab, becomes_true, css, wait }
+import ../audience { choose_day, open_page }
+import ../days { Day }
+import ../playbill { house_rig }
+import ../staging { played_out }
+
+with test_tabs
+
+// The red yard's number and its words, worked out by hand.
+table bad_news(day: Day) -> (Int, Str) {
+  :monday         => (9, "NY.CENTRAL 43")
+  :tuesday        => (11, "U.S.STEEL 42")
+  :wednesday      => (12, "RADIO 16¾")
+  :black_thursday => (15, "GEN.MOTORS 12¼")
+  :friday         => (16, "AM.TEL 56")
+  :black_monday   => (20, "NY.CENTRAL 43")
+  :black_tuesday  => (26, "GEN.MOTORS 12¼")
+}
+
+fn words_on(number: Int) -> Text { css(".tape textPath[href='#yard-{number}']") }
+
+fn expect_prices(tab: BrowserTab, day: Day, yards: Int) {
+  expect tab.count(css(".strip")) == yards and tab.count(css(".tape text")) == yards
+  for number in 0..yards {
+    expect tab.texts(words_on(number)) == [quote_at(day, number).label()]
+  }
+
+  (red, words) = bad_news(day)
+  if yards <= red {
+    expect tab.count(css(".fatal")) == 0
+  } else {
+    expect tab.attribute(css(".fatal .strip"), "id") == "yard-{red}"
+    expect tab.texts(css(".fatal text")) == [words]
+  }
+}
+
+test "each yard is drawn where it is, with its own price, and only the ruinous one is red" {
+  set_time_limit(120s)
+  day = each(Day.all)
+  (red, words) = bad_news(day)
+  tab = open_page()
+  choose_day(tab, day.date)
+  tab.click("Show me a way")
+  expect_prices(tab, day, red)
+
+  // No ticker prints a whole yard in this time.
+  tab.click("Start the ticker")
+  wait(400ms)
+  expect_prices(tab, day, red + 1)
+
+  tab.click("Hurry")
+  expect becomes_true(20s, () => tab.count(css(".notice")) == 1)
+  expected = strips(played_out(day, house_rig(day)))
+  expect_prices(tab, day, expected.size)
+  expect tab.texts(css(".reading .ruinous")) == [words]
+
+  for strip in expected {
+    is_turned = strip.number == red and strip.path[0].x > strip.path[strip.path.size - 1].x
+    path = if is_turned { strip.path.reversed() } else { strip.path }
+    expect tab.attribute(css("#yard-{strip.number}"), "d") == path_data(path)
+  }
+}
+
+test "a price is printed in the middle of its yard" {
+  tab = open_page()
+
+  // A yard is 144 of the picture's units.
+  for number in 0..9 {
+    expect tab.attribute(words_on(number), "startOffset") == "72"
+  }
+}
+
+expect path_data([geometry.point(1, 2), geometry.point(3.26, 4)]) == "M1 2L3.3 4"
