@@ -76,6 +76,31 @@ test "a second finger doesn't take over a drag" {
   expect place_of(tab, "Hat stand 2") == "translate(870 310)" and turns(tab) == ["1", "", ""]
 }
 
+test "an interrupted touch abandons its drag, and the next touch is heard" {
+  tab = open_tab("/")
+  tab.finger_down(css(".scene"), 770, 540)
+  tab.finger_move(css(".scene"), 1100, 540)
+  expect place_of(tab, "Hat stand 2") == "translate(870 310)"
+  tab.cancel_touch()
+  expect place_of(tab, "Hat stand 2") == "translate(770 310)" and tab.is_disabled("Undo")
+
+  tab.finger_down(css(".scene"), 560, 110)
+  tab.finger_up()
+  expect turns(tab) == ["1", "2", ""]
+}
+
+test "an interrupted touch doesn't end a drag that the mouse began" {
+  tab = open_tab("/")
+  point_in_room(tab, 770, 540)
+  tab.pointer_down()
+  point_in_room(tab, 1100, 540)
+  tab.finger_down(css(".scene"), 560, 110)
+  tab.cancel_touch()
+  expect place_of(tab, "Hat stand 2") == "translate(870 310)"
+  tab.pointer_up()
+  expect place_of(tab, "Hat stand 2") == "translate(870 310)" and not tab.is_disabled("Undo")
+}
+
 test "resting on a hook names its piece, until it's dragged" {
   tab = open_tab("/")
   point_in_room(tab, 770, 310)
