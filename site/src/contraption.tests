@@ -1,7 +1,7 @@
-import ./furniture { floor }
+import ./furniture { Kind, floor }
 import ./geometry { to_units }
 import ./sag { Sag }
-import ./staging { run_for, strung }
+import ./staging { overwound, run_for, strung }
 
 fn loops(machine: Contraption) -> List<Bool> {
   List.filled_by(machine.spans.size, turn => machine.hanging(turn) > machine.spans[turn].taut)
@@ -38,6 +38,37 @@ test "a hat stand wobbles under more than four yards, and then drops its loop" {
   expect loops(machine) == [false, true]
   run_for(edit machine, 100)
   expect loops(machine) == [false, false]
+}
+
+test "each kind of furniture gives way after fifty ticks under more than it bears" {
+  (kind, yards, x, y) = each<(Kind, Int, Int, Int)>(
+    (:hat_stand, 4, 870, 310),
+    (:pulley, 7, 1150, 80),
+    (:fan, 5, 870, 120),
+    (:drum, 7, 1150, 90),
+    (:clerk, 5, 870, 400),
+    (:lamp, 6, 1000, 120),
+  )
+  var machine = strung([(kind, x, y), (:pulley, 150, 80)])
+  expect kind.bears == yards and machine.load_on(0) > yards * 36 * inch
+  run_for(edit machine, 49)
+  expect machine.route == [0, 1]
+  machine.run(inch)
+  expect machine.route == [1] and machine.props[0].fell_at == 50
+}
+
+test "a drum or a clerk that falls leaves all of its coil hanging, to be hauled in" {
+  var machine = strung(each(overwound))
+  while machine.props[1].strain < 49 and machine.tick < 2000 { machine.run(inch) }
+  expect machine.route.size == 4 and machine.wound(1) > 72 * inch
+  gathered = machine.hanging(1) + machine.wound(1) + machine.hanging(2)
+  delivered = machine.tape.delivered()
+
+  machine.run(0)
+  expect machine.route == [0, 2, 3] and machine.tape.delivered() == delivered
+  expect machine.hanging(1) == gathered and machine.wound(0) == 0 and machine.wound(1) == 0
+  run_for(edit machine, 600)
+  for turn, span in machine.spans { expect machine.hanging(turn) <= span.full }
 }
 
 test "one fall can bring down a neighbor that was bearing up" {

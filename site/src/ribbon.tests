@@ -1,7 +1,7 @@
 import ./days { Day }
 import ./furniture { hand, room_height, room_width, spout }
 import ./playbill { house_rig, opening_rig }
-import ./staging { Meddling, meddled_with, threaded }
+import ./staging { Meddling, meddled_with, overwound, threaded }
 
 fn expect_one_whole_ribbon(act: Act) {
   drawn = strips(act)
@@ -48,6 +48,21 @@ test "tape isn't stretched as it drops from a toppled hat stand" {
   var act = Act(:monday, threaded([(:pulley, 186, 80), (:hat_stand, 290, 310)]))
   while act.machine.slip is none { act.step() }
   while act.machine.slip is not none {
+    expect_one_whole_ribbon(act)
+    act.step()
+  }
+}
+
+test "a coil is still one ribbon as it drops from a fallen drum or clerk" {
+  var act = Act(:black_tuesday, threaded(each(overwound)))
+  var coil = 0
+  while act.machine.slip is none and not act.is_over() {
+    coil = act.machine.wound(1)
+    act.step()
+  }
+
+  expect coil > 2 * yard and act.machine.props[1].fell_at is not none
+  for _ in 0..120 {
     expect_one_whole_ribbon(act)
     act.step()
   }

@@ -19,6 +19,12 @@ pub fn strung(pieces: [(Kind, Int, Int)]) -> Contraption {
   Contraption(threaded(pieces), 40 * yard)
 }
 
+// Each of these rigs is too much for its second piece, which has tape wound on it by then.
+pub const overwound: List<List<(Kind, Int, Int)>> = [
+  [(:fan, 210, 260), (:drum, 1050, 90), (:pulley, 210, 80), (:pulley, 700, 200)],
+  [(:fan, 210, 260), (:clerk, 870, 400), (:hat_stand, 500, 310), (:pulley, 560, 310), (:lever, 540, 480)],
+]
+
 // The ticker prints an inch in each tick.
 pub fn run_for(edit machine: Contraption, ticks: Int) {
   for _ in 0..ticks { machine.run(inch) }
