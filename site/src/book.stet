@@ -15,6 +15,8 @@ pub Book is Json
 
 // A saved rig is passed over unless it has just the furniture that the day provides.
 pub fn Book.rig_for(self, day: Day) -> Rig {
+  claim result.kinds() == opening_rig(day).kinds()
+
   opening = opening_rig(day)
   if @rigs.get(day) is some(saved) and saved.kinds() == opening.kinds() { saved } else { opening }
 }

@@ -1,4 +1,5 @@
 // The furniture that each day provides, and a way to win with it.
+import ./act { Act }
 import ./days { Day }
 import ./furniture { Kind, Piece }
 import ./rig { Rig }
@@ -88,4 +89,30 @@ pub fn house_rig(day: Day) -> Rig {
   var rig = arranged(company(day).map(((kind, _, (x, y))) => Piece { kind, x, y }))
   for index in 0..rig.pieces.size { rig.toggle(index) }
   rig
+}
+
+// Every day can be won with the furniture and the tape provided. The compiler plays all seven to
+// work this constant out, so the page never does.
+const winnable_days =
+  Day.all.filter(day => can_be_built(day, house_rig(day)) and wins(day, house_rig(day)))
+
+claim every day: Day { winnable_days.has(day) }
+
+// Whether a player's own moves make this rig from the office as it's found, with tape enough.
+fn can_be_built(day: Day, wanted: Rig) -> Bool {
+  var rig = opening_rig(day)
+
+  // A piece may have to wait for another to get out of its way.
+  for _ in wanted.pieces {
+    for index, piece in wanted.pieces { rig.move(index, piece.x, piece.y) }
+  }
+
+  for turn, index in wanted.route { rig.thread(index, turn) }
+  rig == wanted and rig.length() <= day.news()
+}
+
+fn wins(day: Day, rig: Rig) -> Bool {
+  var act = Act(day, rig)
+  for _ in 0..day.lunch_ticks() { act.step() }
+  act.verdict?.is_won == true
 }

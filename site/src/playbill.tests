@@ -22,3 +22,12 @@ test "threading everything from left to right wins only the first day" {
 
   expect (rig.length() <= day.news() and performed(day, rig).is_won) == (day == :monday)
 }
+
+test "the proof's judges refuse a rig that loses, has other furniture, or is too long" {
+  expect not wins(:monday, opening_rig(:monday))
+  expect not can_be_built(:tuesday, house_rig(:wednesday))
+
+  var rig = house_rig(:monday)
+  rig.thread(2, 0)
+  expect not can_be_built(:monday, rig)
+}

@@ -22,7 +22,10 @@ pub fn strung(pieces: [(Kind, Int, Int)]) -> Contraption {
 // Each of these rigs is too much for its second piece, which has tape wound on it by then.
 pub const overwound: List<List<(Kind, Int, Int)>> = [
   [(:fan, 210, 260), (:drum, 1050, 90), (:pulley, 210, 80), (:pulley, 700, 200)],
-  [(:fan, 210, 260), (:clerk, 870, 400), (:hat_stand, 500, 310), (:pulley, 560, 310), (:lever, 540, 480)],
+  [
+    (:fan, 210, 260), (:clerk, 870, 400), (:hat_stand, 500, 310), (:pulley, 560, 310),
+    (:lever, 540, 480),
+  ],
 ]
 
 // The ticker prints an inch in each tick.
