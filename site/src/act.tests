@@ -1,4 +1,4 @@
-import ./staging { Meddling, meddled_with, performed, threaded }
+import ./staging { Meddling, performed, players_rigs, threaded }
 import ./tape { inch, yard }
 
 test "with nothing threaded, the news crosses the room at the ticker's speed" {
@@ -13,12 +13,18 @@ test "a day is won at the last tick of lunch, with more than its yards in the ai
   expect not performed(:tuesday, rig).is_won
 }
 
-test "any act ends, and its tape never has to stretch" (day: Day, changes: List<Meddling>) {
+test "any act ends, and its tape never has to stretch" (
+  day: Day,
+  changes: List<Meddling>,
+  seed: u32,
+) {
   set_time_limit(120s)
-  var act = Act(day, meddled_with(day, changes))
-  while not act.is_over() {
-    act.step()
-    expect act.machine.tick < act.eaten() + 10 * 60
-    for turn in 0..act.machine.spans.size { expect act.machine.slack(turn) >= 0 }
+  for rig in players_rigs(day, changes, seed) {
+    var act = Act(day, rig)
+    while not act.is_over() {
+      act.step()
+      expect act.machine.tick < act.eaten() + 10 * 60
+      for turn in 0..act.machine.spans.size { expect act.machine.slack(turn) >= 0 }
+    }
   }
 }

@@ -1,7 +1,8 @@
 import ./days { Day }
 import ./furniture { hand, room_height, room_width, spout }
+import ./geometry { point }
 import ./playbill { house_rig, opening_rig }
-import ./staging { Meddling, meddled_with, overwound, threaded }
+import ./staging { Meddling, overwound, played_out, players_rigs, threaded }
 
 fn expect_one_whole_ribbon(act: Act) {
   drawn = strips(act)
@@ -22,12 +23,17 @@ fn expect_one_whole_ribbon(act: Act) {
 test "any rig is drawn as one ribbon, with every inch in the room" (
   day: Day,
   changes: List<Meddling>,
+  seed: u32,
 ) {
   set_time_limit(120s)
-  var act = Act(day, meddled_with(day, changes))
-  while not act.is_over() {
-    if act.machine.tick % 17 == 0 { expect_one_whole_ribbon(act) }
-    act.step()
+  for rig in players_rigs(day, changes, seed) {
+    var act = Act(day, rig)
+    while not act.is_over() {
+      if act.machine.tick % 17 == 0 { expect_one_whole_ribbon(act) }
+      act.step()
+    }
+
+    expect_one_whole_ribbon(act)
   }
 }
 
@@ -68,15 +74,29 @@ test "a coil is still one ribbon as it drops from a fallen drum or clerk" {
   }
 }
 
-test "win or lose, the paper ends up over his hat" {
-  day = each(Day.all)
-  var act = Act(day, each(opening_rig(day), house_rig(day)))
-  while not act.is_over() { act.step() }
+fn expect_buried(act: Act) {
   expect act.broker.is_stopped()
 
   // The crown of his hat is at (1060, 250).
-  heap = coils.heap(day, act.machine.tape.delivered())
+  heap = coils.heap(act.day(), act.machine.tape.delivered())
   expect heap.any(spot => (spot.x - 1060.0).abs() < 30.0 and spot.y < 250.0)
+
+  // After a win, whatever was still standing has landed on him too.
+  if act.verdict?.is_won == true {
+    for prop in act.machine.props {
+      expect prop.fell_at is not none or distance(prop.hook, point(1060, 400)) < 240.0
+    }
+  }
+}
+
+test "win or lose, the paper ends up over his hat" {
+  day = each(Day.all)
+  expect_buried(played_out(day, each(opening_rig(day), house_rig(day))))
+}
+
+test "any rig buries his hat" (day: Day, changes: List<Meddling>, seed: u32) {
+  set_time_limit(120s)
+  for rig in players_rigs(day, changes, seed) { expect_buried(played_out(day, rig)) }
 }
 
 test "tape is wound round a drum's axle, and below the clerk's raised hand" {

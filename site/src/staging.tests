@@ -1,9 +1,10 @@
 // Helpers for tests that build a rig and run it.
+import random
 import ./act { Act, Verdict }
 import ./contraption { Contraption }
 import ./days { Day }
 import ./furniture { Kind, Piece }
-import ./playbill { house_rig }
+import ./playbill { house_rig, opening_rig }
 import ./rig { Rig }
 import ./tape { inch, yard }
 
@@ -53,10 +54,30 @@ pub type Meddling =
   | rethread(piece: u8, turn: u8)
   | toggle(piece: u8)
 
-// Starts from the house's rig, and skips any change that the morning's tape is too short for, since
-// the ticker can't be started then.
-pub fn meddled_with(day: Day, changes: [Meddling]) -> Rig {
-  var rig = house_rig(day)
+// Returns three rigs that the ticker could be started on. The first is near the house's and often
+// wins, the second has little threaded, and the third has its furniture anywhere.
+pub fn players_rigs(day: Day, changes: [Meddling], seed: u32) -> List<Rig> {
+  starts = [house_rig(day), opening_rig(day), scattered(day, seed)]
+  starts.map(start => meddled_with(day, start, changes))
+}
+
+// Drags and threads the pieces at random, which tends to use up the morning's tape.
+fn scattered(day: Day, seed: u32) -> Rig {
+  var rig = opening_rig(day), dice = random.new(seed)
+  count = rig.pieces.size
+  for _ in 0..10 * count {
+    var next = rig
+    next.move(dice.below(count), dice.below(1200), dice.below(660))
+    next.thread(dice.below(count), dice.below(count))
+    if next.length() <= day.news() { rig = next }
+  }
+
+  rig
+}
+
+// Skips any change that the morning's tape is too short for, since the ticker can't be started
+// then.
+fn meddled_with(day: Day, take rig: Rig, changes: [Meddling]) -> Rig {
   count = rig.pieces.size
   for change in changes {
     var next = rig
