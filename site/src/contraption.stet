@@ -1,9 +1,9 @@
 // A rig in motion: how tape gathers in it, and what the weight of that tape does.
 import ./geometry { Point }
-import ./prop { Prop, fullest_coil, lamp_drop, lamp_trigger, sweep_ticks }
+import ./prop { Prop, fullest_coil, lamp_drop, lamp_trigger, patience, sweep_ticks }
 import ./rig { Rig }
 import ./spans { Span, spans_along }
-import ./tape { Tape, inch }
+import ./tape { Tape, inch, yard }
 
 // Slack that nothing holds back is hauled toward the broker by this much in a tick.
 const usual_haul = 2 * inch
@@ -27,6 +27,13 @@ pub type Contraption {
   pub readonly tick: Int = 0,
   pub readonly collapse: Int = 0,  // How many ticks it has been coming down for.
 }
+  // Each stretch of the tape is one of the spans or coils, so none is left with nowhere to be.
+  claim @tape.stretches() == 2 * @route.size + 1 and @spans.size == @route.size + 1
+  // The tape goes round nothing twice, and nothing that has fallen.
+  claim every index in @route { 0 <= index < @props.size and @props[index].fell_at is none }
+  claim every later in 0..@route.size {
+    every earlier in 0..later { @route[earlier] != @route[later] }
+  }
 
 pub fn span_stretch(turn: Int) -> Int { 2 * turn }
 pub fn coil_stretch(turn: Int) -> Int { 2 * turn + 1 }
@@ -58,11 +65,21 @@ pub fn Contraption.load_on(self, index: Int) -> Int {
   (@hanging(turn) + @hanging(turn + 1)) / 2
 }
 
+spec fn Contraption.is_slipping(self) -> Bool {
+  @slip is some(slip) and @tick < slip.tick + slip_ticks
+}
+
 // Runs for one tick, in which the ticker prints this much.
 pub fn Contraption.run(edit self, printed: Int) {
   require printed >= 0
   claim @tick == old @tick + 1 and @tape.printed() == old @tape.printed() + printed
   claim @tape.delivered() >= old @tape.delivered()
+
+  // No piece of any kind outlasts its patience, except while the tape drops from another.
+  claim every index in @route { @props[index].strain < patience or @is_slipping() }
+
+  // The tape never comes off a piece that's bearing up.
+  claim every index in old @route { @route.has(index) or @props[index].strain >= patience }
 
   @tick += 1
   @feed(printed)
@@ -183,7 +200,25 @@ fn Contraption.lower_lamp(edit self, turn: Int) {
 }
 
 fn Contraption.weigh(edit self) {
-  for index in copy @route { @props[index].bear(@load_on(index)) }
+  // A piece's strain counts the ticks in a row for which it has carried more than it bears.
+  claim every turn, index in old @route {
+    load = (old @hanging(turn) + old @hanging(turn + 1)) / 2
+    before = (old @props)[index]
+    @props[index].strain == if load > before.kind.bears * yard { before.strain + 1 } else { 0 }
+  }
+
+  for done, index in copy @route {
+    invariant every turn, stop in @route {
+      load = (@hanging(turn) + @hanging(turn + 1)) / 2
+      before = (old @props)[stop]
+      strain = if load > before.kind.bears * yard { before.strain + 1 } else { 0 }
+      @props[stop].kind == before.kind
+        and @props[stop].strain == if turn < done { strain } else { before.strain }
+    }
+
+    @props[index].bear(@load_on(index))
+  }
+
   if @slip is some(slip) and @tick < slip.tick + slip_ticks { return }
   @slip = none
   if @route.find_where(index => @props[index].is_giving_way()) is some(turn) { @give_way(turn) }
@@ -191,6 +226,10 @@ fn Contraption.weigh(edit self) {
 
 // The tape comes off the prop, and all of it is left to hang from the hooks on either side.
 fn Contraption.give_way(edit self, turn: Int) {
+  proved require 0 <= turn < @route.size
+  claim @hanging(turn) == old @hanging(turn) + old @wound(turn) + old @hanging(turn + 1)
+  claim @route == (old @route)[..turn] + (old @route)[turn + 1..]
+
   before = @hanging(turn)
   @tape.join(span_stretch(turn))
   @tape.join(span_stretch(turn))

@@ -5,7 +5,7 @@ import ./geometry { Point, point }
 import ./tape { yard }
 
 // An overloaded prop wobbles for this many ticks before it gives way.
-const patience = 50
+pub const patience = 50
 
 // The most that can be wound on a drum, or on a clerk.
 pub const fullest_coil = 10 * yard
