@@ -34,6 +34,7 @@ pub type Contraption {
   claim every later in 0..@route.size {
     every earlier in 0..later { @route[earlier] != @route[later] }
   }
+  claim 0 <= @collapse <= @tick
 
 pub fn span_stretch(turn: Int) -> Int { 2 * turn }
 pub fn coil_stretch(turn: Int) -> Int { 2 * turn + 1 }
@@ -190,8 +191,7 @@ fn Contraption.lower_lamp(edit self, turn: Int) {
   if is_pulled and not lamp.has_started() {
     lamp.start(@tick)
   } else if has_play and lamp.has_started() and lamp.sunk < lamp_drop {
-    lamp.sunk += 2
-    lamp.hook.y += 2.0
+    lamp.sink()
   } else {
     return
   }
@@ -235,7 +235,7 @@ fn Contraption.give_way(edit self, turn: Int) {
   @tape.join(span_stretch(turn))
 
   index = @route.remove(turn)
-  @props[index].fell_at = @tick
+  @props[index].fall(@tick)
   @spans = spans_along(@props, @route)
   @slip = Slip {
     tick: @tick,

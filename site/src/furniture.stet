@@ -1,10 +1,19 @@
 // The office, and the furniture that can be moved about in it.
 import json { Json }
-import ./geometry { Point, point }
+import ./geometry { Point, distance, point }
 
 pub const room_width = 1200.0
 pub const room_height = 660.0
 pub const floor = 600.0
+
+pub spec fn is_in_room(spot: Point) -> Bool {
+  0.0 <= spot.x <= room_width and 0.0 <= spot.y <= floor
+}
+
+pub proof fn room_is_small(from: Point, to: Point) {
+  require is_in_room(from) and is_in_room(to)
+  claim 0.0 <= distance(from, to) <= 1342.0
+}
 
 // The tape always runs from the ticker's spout to the broker's hand.
 pub const spout = point(132, 408)

@@ -38,8 +38,14 @@ pub fn path_start(path: [Point], length: F64) -> List<Point> {
 
 // Finds by halving where `is_enough` turns true, between `low` and `high`.
 pub fn least(low: F64, high: F64, is_enough: fn(F64) -> Bool) -> F64 {
+  claim if 0.0 <= low <= high <= 1e6 { result <= high + 0.001 }
+
   var short = low, enough = high
-  for _ in 0..20 {
+  for halvings in 0..20 {
+    invariant if 0.0 <= low <= high <= 1e6 {
+      0.0 <= short <= high + F64(halvings) * 1e-5 and 0.0 <= enough <= high + F64(halvings) * 1e-5
+    }
+
     middle = (short + enough) / 2.0
     if is_enough(middle) { enough = middle } else { short = middle }
   }

@@ -1,6 +1,6 @@
 // A prop is a piece of furniture in the course of the act.
 import ./days { ticks_a_second }
-import ./furniture { Kind, Piece }
+import ./furniture { Kind, Piece, floor, is_in_room }
 import ./geometry { Point, point }
 import ./tape { yard }
 
@@ -20,16 +20,22 @@ pub const lamp_drop = 70
 // A lever's pan reaches this far on each side of its middle.
 pub const pan_reach = 24.0
 
-pub data Prop {
-  kind: Kind,
-  hook: Point,
-  strain: Int = 0,          // How many ticks it has been overloaded for.
-  sunk: Int = 0,            // How far a lamp has come down.
-  started_at: Int? = none,  // When a lever tipped, a clerk woke or a lamp began to sink.
-  fell_at: Int? = none,
+pub type Prop {
+  pub readonly kind: Kind,
+  pub readonly hook: Point,
+  pub readonly strain: Int = 0,  // How many ticks it has been overloaded for.
+  pub readonly sunk: Int = 0,    // How far a lamp has come down.
+  // When a lever tipped, a clerk woke or a lamp began to sink.
+  pub readonly started_at: Int? = none,
+  pub readonly fell_at: Int? = none,
 }
+  claim is_in_room(@hook)
 
-pub fn Prop.new(piece: Piece) -> Prop { Prop { kind: piece.kind, hook: piece.hook() } }
+pub fn Prop.new(piece: Piece) -> Prop {
+  proved require is_in_room(piece.hook())
+
+  Prop { kind: piece.kind, hook: piece.hook() }
+}
 
 pub fn Prop.has_started(self) -> Bool { @started_at is not none }
 
@@ -55,21 +61,34 @@ pub fn Prop.bear(edit self, load: Int) {
 
 pub fn Prop.is_giving_way(self) -> Bool { @strain >= patience }
 
+pub fn Prop.fall(edit self, tick: Int) { @fell_at = tick }
+
+pub fn Prop.sink(edit self) {
+  @sunk += 2
+  @hook.y = min(@hook.y + 2.0, floor)
+}
+
 // In the finale, everything is swept up over the broker's head for this many ticks, and then falls.
 pub const sweep_ticks = 85
 
-// Props land all round him, by their numbers.
+// Props land all round him, by their numbers, up to three deep.
 const landings = [
   point(975, 290), point(1125, 260), point(935, 400), point(1150, 370), point(900, 500),
 ]
 
 pub fn Prop.fly_at_broker(edit self, number: Int, ticks: Int) {
+  proved require number >= 0 and ticks >= 1
+
   if @fell_at is not none { return }
-  landing = landings[number % landings.size] + point(-12, 24) * F64(number / landings.size)
+  landing = landings[number % landings.size] + point(-12, 24) * F64(number / landings.size % 3)
 
   pull = min(F64(ticks * ticks) * 0.00002, 0.1)
+  prove 0.00001 <= pull <= 0.1
+  prove 800.0 <= landing.x <= 1160.0 and 200.0 <= landing.y <= 560.0
   @strain = 0
   @hook.x += (landing.x - @hook.x) * pull
+  prove 0.0 <= @hook.x
+  prove @hook.x <= 1200.0
   @hook.y = if ticks < sweep_ticks {
     @hook.y + (landing.y * 0.3 - @hook.y) * pull
   } else {

@@ -1,4 +1,5 @@
 // How a length of tape hangs between two points, which is in a catenary.
+import ./furniture { floor, is_in_room, room_is_small }
 import ./geometry { Point, distance, least, point }
 
 // The curve is `scale * cosh(phase)`, and its phase runs evenly from `first` to `last` on the way
@@ -51,7 +52,10 @@ pub fn Sag.path(self) -> List<Point> {
 
 // Returns the length of the loop between two points that just touches a level below them both.
 pub fn length_down_to(from: Point, to: Point, level: F64) -> F64 {
+  claim if is_in_room(from) and is_in_room(to) and level == floor { result <= 2550.0 }
+
   straight = distance(from, to)
+  proof if is_in_room(from) and is_in_room(to) { room_is_small(from, to) }
   squared_off = straight + (level - from.y) + (level - to.y)
   least(straight, squared_off, length => Sag(from, to, length).lowest() >= level)
 }

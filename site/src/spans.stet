@@ -1,15 +1,27 @@
 // The spans between a rig's hooks, and how much tape each has room for.
-import ./furniture { floor, hand, spout }
+import ./furniture { floor, hand, is_in_room, spout }
 import ./geometry { Point, to_tape, to_units }
 import ./prop { Prop, lamp_drop, lamp_trigger, pan_reach }
 import ./rig { Rig, taut_length }
 import ./sag { Sag, length_down_to }
+import ./tape { yard }
+
+// No span in this room wants more tape than this.
+pub const longest_span = 18 * yard
 
 // The way from one hook to the next. It holds `taut` at the least, and gathers a loop until it
 // holds `full`.
-pub data Span { from: Point, to: Point, taut: Int, full: Int }
+pub type Span {
+  pub readonly from: Point,
+  pub readonly to: Point,
+  pub readonly taut: Int,
+  pub readonly full: Int,
+}
+  claim 0 <= @taut <= longest_span and 0 <= @full <= longest_span
 
 fn Span.new(from: Point, to: Point, gathers: Bool) -> Span {
+  proved require is_in_room(from) and is_in_room(to)
+
   taut = taut_length(from, to)
   Span {
     from,
@@ -46,7 +58,7 @@ pub fn planned_loops(rig: Rig) -> List<Sag> {
     before = spans_along(props, rig.route)[turn]
     if before.full - before.taut >= lamp_trigger {
       props[index].start(0)
-      props[index].hook.y += F64(lamp_drop)
+      while props[index].sunk < lamp_drop { props[index].sink() }
     }
   }
 
