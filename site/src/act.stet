@@ -44,8 +44,16 @@ pub fn Act.day(self) -> Day { @broker.day }
 pub fn Act.eaten(self) -> Int { @verdict?.tick else @machine.tick }
 
 pub fn Act.is_over(self) -> Bool {
+  // Win or lose, it isn't over until he has heard, and has had enough paper to cover his hat.
+  claim if result {
+    @broker.is_stopped() and @machine.tape.delivered() - @day().news() >= @day().burial()
+  }
+
+  // Nor is a win over until the furniture has had its time to come down.
+  claim if result and @verdict?.is_won == true { @machine.collapse >= burial_ticks }
+
   verdict = @verdict else return false
-  if verdict.is_won { return @machine.collapse >= burial_ticks }
+  if verdict.is_won and @machine.collapse < burial_ticks { return false }
   @machine.tape.delivered() >= @day().news() + @day().burial()
 }
 
@@ -81,12 +89,16 @@ pub fn Act.step(edit self) {
 
 // After lunch the ticker runs wild. If he finished, the whole contraption comes down on him too.
 fn bury(edit machine: Contraption, day: Day, is_won: Bool) {
-  if is_won {
+  wild = day.burial() / burial_ticks
+  if not is_won {
+    machine.run(wild)
+  } else if machine.collapse < burial_ticks {
     left_in_the_air = 8 * yard
     wanted = day.burial() - day.printed_at_lunch() + left_in_the_air
     is_falling = machine.collapse >= sweep_ticks
     machine.come_down(if is_falling { wanted / (burial_ticks - sweep_ticks) } else { 0 })
   } else {
-    machine.run(day.burial() / burial_ticks)
+    // The wreckage holds up more tape than was allowed for, so the ticker makes that good.
+    machine.come_down(wild)
   }
 }

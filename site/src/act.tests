@@ -1,4 +1,5 @@
-import ./staging { Meddling, performed, players_rigs, threaded }
+import ./playbill { house_rig }
+import ./staging { Meddling, performed, played_out, players_rigs, threaded }
 import ./tape { inch, yard }
 
 test "with nothing threaded, the news crosses the room at the ticker's speed" {
@@ -11,6 +12,13 @@ test "a day is won at the last tick of lunch, with more than its yards in the ai
   verdict = performed(:monday, rig)
   expect verdict.is_won and verdict.tick == 16 * 60 and verdict.suspended / yard == 12
   expect not performed(:tuesday, rig).is_won
+}
+
+test "a win's finale takes four seconds, and up to one more if the wreckage holds tape back" {
+  expect played_out(:monday, house_rig(:monday)).machine.collapse == 240
+  act = played_out(:black_tuesday, house_rig(:black_tuesday))
+  expect 240 < act.machine.collapse < 300
+  expect act.machine.tape.delivered() / yard == 26 + 71  // That's the morning's, and the burial's.
 }
 
 test "any act ends, and its tape never has to stretch" (

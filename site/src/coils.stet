@@ -52,6 +52,14 @@ pub fn heap(day: Day, delivered: Int) -> List<Point> {
   good_news + laid(to_units(delivered - day.news()), hand, step => over_him(step, steps_to_hat))
 }
 
+// Each day's burial is paper enough to top the crown of his hat, which is at (1060, 250).
+const burying_days = Day.all.filter(
+  day => heap(day, day.news() + day.burial())
+    .any(spot => (spot.x - 1060.0).abs() < 30.0 and spot.y < 250.0)
+)
+
+claim every day: Day { burying_days.has(day) }
+
 fn at_his_feet(step: F64) -> Point {
   curl = point((step * 0.5).cos() * 26.0, (step * 0.5).sin() * 13.0)
   point(925.0 + 34.0 * (step * 0.11).sin(), 622.0 - step * 0.17) + curl
