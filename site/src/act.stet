@@ -1,9 +1,10 @@
 // One performance: a rig, a day's ticker, and the race between the news and the lunch.
 import ./broker { Broker }
 import ./contraption { Contraption }
-import ./days { Day }
+import ./days { Day, ticks_a_second }
 import ./prop { sweep_ticks }
 import ./rig { Rig }
+import ./spans { longest_span }
 import ./tape { yard }
 
 // However lunch ends, the paper takes about this many ticks to pile over his hat.
@@ -30,8 +31,32 @@ pub type Act {
   claim if @verdict is some(verdict) {
     verdict.is_won == (verdict.suspended >= @broker.day.printed_at_lunch())
   }
+  // The furniture can keep only so much in the air, and after lunch the ticker doesn't let up.
+  claim @machine.capacity() <= (2 * @machine.props.size + 1) * longest_span
+  claim if @verdict is some(verdict) {
+    since = @machine.tick - verdict.tick
+    0 <= since
+      and 0 <= verdict.tick <= @broker.day.lunch_ticks()
+      and @machine.collapse == (if verdict.is_won { since } else { 0 })
+      and @machine.tape.printed()
+        >= @broker.day.news() + max(since - burial_ticks, 0) * wild_pace(@broker.day)
+  } else {
+    @machine.collapse == 0
+  }
+
+// Every act ends, since each step adds a tick until it does. The limit is generous: real finales
+// take about five seconds.
+pub proof fn every_act_ends(act: Act) {
+  require not act.is_over()
+  claim act.machine.tick < (act.day().lunch + 10 + 4 * act.machine.props.size) * ticks_a_second by {
+    cases act.day()
+  }
+}
 
 pub fn Act.new(day: Day, rig: Rig) -> Act {
+  claim result.day() == day and result.machine.route == rig.route and result.verdict is none
+  claim result.machine.tick == 0 and result.machine.props.size == rig.pieces.size
+
   machine = Contraption(rig, day.news())
   var broker = Broker(day)
   broker.read_to(machine.tape.delivered())
@@ -61,12 +86,23 @@ pub fn Act.is_over(self) -> Bool {
 pub fn Act.step(edit self) {
   claim never uses Clock
   claim never uses Random
-  claim @day() == old @day()
+  claim terminates
+  claim @day() == old @day() and @machine.props.size == old @machine.props.size
+
+  // A frame may play some ticks too many, and those change nothing.
+  claim if old @is_over() {
+    identical(self, old self)
+  } else {
+    @machine.tick == old @machine.tick + 1
+  }
+
   claim @machine.tape.printed() >= old @machine.tape.printed()
   claim @machine.tape.delivered() >= old @machine.tape.delivered()
   claim old @verdict is none or @verdict == old @verdict
   claim if old @verdict is none and @verdict is some(verdict) {
     verdict.is_won == not @broker.is_stopped()
+      and verdict.tick == @machine.tick
+      and verdict.suspended == @machine.tape.suspended()
       and (not verdict.is_won or verdict.tick == @day().lunch_ticks())
   }
 
@@ -87,11 +123,12 @@ pub fn Act.step(edit self) {
   }
 }
 
+fn wild_pace(day: Day) -> Int { day.burial() / burial_ticks }
+
 // After lunch the ticker runs wild. If he finished, the whole contraption comes down on him too.
 fn bury(edit machine: Contraption, day: Day, is_won: Bool) {
-  wild = day.burial() / burial_ticks
   if not is_won {
-    machine.run(wild)
+    machine.run(wild_pace(day))
   } else if machine.collapse < burial_ticks {
     left_in_the_air = 8 * yard
     wanted = day.burial() - day.printed_at_lunch() + left_in_the_air
@@ -99,6 +136,6 @@ fn bury(edit machine: Contraption, day: Day, is_won: Bool) {
     machine.come_down(if is_falling { wanted / (burial_ticks - sweep_ticks) } else { 0 })
   } else {
     // The wreckage holds up more tape than was allowed for, so the ticker makes that good.
-    machine.come_down(wild)
+    machine.come_down(wild_pace(day))
   }
 }

@@ -1,8 +1,9 @@
 // A rig in motion: how tape gathers in it, and what the weight of that tape does.
+import ./bulk { bulk, bulk_when_threaded, feeding_adds_no_bulk, joining_adds_no_bulk }
 import ./geometry { Point }
 import ./prop { Prop, fullest_coil, lamp_drop, lamp_trigger, patience, sweep_ticks }
 import ./rig { Rig }
-import ./spans { Span, spans_along }
+import ./spans { Span, longest_span, spans_along }
 import ./tape { Tape, inch, yard }
 
 // Slack that nothing holds back is hauled toward the broker by this much in a tick.
@@ -35,6 +36,16 @@ pub type Contraption {
     every earlier in 0..later { @route[earlier] != @route[later] }
   }
   claim 0 <= @collapse <= @tick
+  // Nothing adds furniture, or raises the limit on what it can keep in the air.
+  claim every method {
+    @props.size == old @props.size and @capacity() <= old @capacity()
+  }
+
+pub spec fn Contraption.capacity(self) -> Int {
+  claim result >= @tape.suspended()
+
+  bulk(@tape, @tape.stretches())
+}
 
 pub fn span_stretch(turn: Int) -> Int { 2 * turn }
 pub fn coil_stretch(turn: Int) -> Int { 2 * turn + 1 }
@@ -44,15 +55,21 @@ pub fn coil_stretch(turn: Int) -> Int { 2 * turn + 1 }
 pub fn Contraption.new(rig: Rig, printed: Int) -> Contraption {
   require printed >= 0
   claim result.tape.printed() == printed and result.tick == 0
+  claim result.route == rig.route and result.props.size == rig.pieces.size
+  claim result.collapse == 0 and result.capacity() <= (2 * rig.pieces.size + 1) * longest_span
 
   props = rig.pieces.map(piece => Prop(piece))
   spans = spans_along(props, rig.route)
   var tape = Tape(printed, 2 * rig.route.size + 1)
   for stretch in 0..tape.stretches() {
+    invariant every at in 0..stretch { tape.held(at) <= longest_span }
+
     needed = if stretch % 2 == 0 { spans[stretch / 2].taut } else { 0 }
     tape.pass(stretch, max(tape.held(stretch) - needed, 0))
   }
 
+  proof pigeonhole_in_range(rig.route, index => index, 0, rig.pieces.size)
+  proof bulk_when_threaded(tape, tape.stretches())
   Contraption { tape, props, route: rig.route, spans }
 }
 
@@ -76,6 +93,8 @@ pub fn Contraption.run(edit self, printed: Int) {
   claim @tick == old @tick + 1 and @tape.printed() == old @tape.printed() + printed
   claim @tape.delivered() >= old @tape.delivered()
 
+  claim @collapse == old @collapse
+
   // No piece of any kind outlasts its patience, except while the tape drops from another.
   claim every index in @route { @props[index].strain < patience or @is_slipping() }
 
@@ -91,7 +110,9 @@ pub fn Contraption.run(edit self, printed: Int) {
 // Runs for one tick of the finale.
 pub fn Contraption.come_down(edit self, printed: Int) {
   require printed >= 0
-  claim @tape.printed() >= old @tape.printed() and @tape.delivered() >= old @tape.delivered()
+  claim @tape.printed() >= old @tape.printed() + printed
+  claim @tape.delivered() >= old @tape.delivered()
+  claim @tick == old @tick + 1 and @collapse == old @collapse + 1
 
   @tick += 1
   @collapse += 1
@@ -107,14 +128,24 @@ pub fn Contraption.come_down(edit self, printed: Int) {
 
 // Each stretch keeps some of the tape that reaches it, and passes the rest on.
 fn Contraption.feed(edit self, printed: Int) {
+  proved require printed >= 0
+  claim @tape.printed() == old @tape.printed() + printed
+  claim @tape.delivered() >= old @tape.delivered()
+
   @tape.print(printed)
   var arriving = printed
   for stretch in 0..@tape.stretches() {
+    invariant @tape.marks[stretch] == (old @tape).marks[stretch] + arriving and arriving >= 0
+    invariant every at in stretch + 1..@tape.marks.size { @tape.marks[at] == (old @tape).marks[at] }
+    invariant every at in 0..stretch { @tape.held(at) <= max((old @tape).held(at), longest_span) }
+
     held = @tape.held(stretch)
     kept = @appetite(stretch).keeps(held - arriving, arriving)
     arriving = max(held - kept, 0)
     @tape.pass(stretch, arriving)
   }
+
+  proof feeding_adds_no_bulk(old @tape, @tape, @tape.stretches())
 }
 
 // A stretch wants from `least` to `most` of the tape, and keeps one part in `parts` of what
@@ -233,6 +264,7 @@ fn Contraption.give_way(edit self, turn: Int) {
   before = @hanging(turn)
   @tape.join(span_stretch(turn))
   @tape.join(span_stretch(turn))
+  proof joining_adds_no_bulk(old @tape, @tape, 2 * turn, @tape.stretches())
 
   index = @route.remove(turn)
   @props[index].fall(@tick)
