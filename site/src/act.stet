@@ -43,6 +43,8 @@ pub type Act {
   } else {
     @machine.collapse == 0
   }
+  // These loose limits keep its sums from overflowing.
+  claim @machine.tick <= 100_000 and @machine.tape.printed() <= (@machine.tick + 1) * 4000 * yard
 
 // Every act ends, since each step adds a tick until it does. The limit is generous: real finales
 // take about five seconds.
@@ -87,6 +89,7 @@ pub fn Act.step(edit self) {
   claim never uses Clock
   claim never uses Random
   claim terminates
+  claim never panics
   claim @day() == old @day() and @machine.props.size == old @machine.props.size
 
   // A frame may play some ticks too many, and those change nothing.

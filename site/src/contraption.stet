@@ -2,7 +2,7 @@
 import ./bulk { bulk, bulk_when_threaded, feeding_adds_no_bulk, joining_adds_no_bulk }
 import ./geometry { Point }
 import ./prop { Prop, fullest_coil, lamp_drop, lamp_trigger, patience, sweep_ticks }
-import ./rig { Rig }
+import ./rig { Rig, most_pieces, office_fills_up }
 import ./spans { Span, longest_span, spans_along }
 import ./tape { Tape, inch, yard }
 
@@ -35,7 +35,11 @@ pub type Contraption {
   claim every later in 0..@route.size {
     every earlier in 0..later { @route[earlier] != @route[later] }
   }
+  // These limits keep its sums from overflowing.
   claim 0 <= @collapse <= @tick
+    and @route.size <= @props.size <= most_pieces
+    and (@slip?.tick else 0) <= @tick
+  claim every prop in @props { prop.strain <= @tick and (prop.started_at else 0) <= @tick }
   // Nothing adds furniture, or raises the limit on what it can keep in the air.
   claim every method {
     @props.size == old @props.size and @capacity() <= old @capacity()
@@ -68,6 +72,7 @@ pub fn Contraption.new(rig: Rig, printed: Int) -> Contraption {
     tape.pass(stretch, max(tape.held(stretch) - needed, 0))
   }
 
+  proof office_fills_up(rig)
   proof pigeonhole_in_range(rig.route, index => index, 0, rig.pieces.size)
   proof bulk_when_threaded(tape, tape.stretches())
   Contraption { tape, props, route: rig.route, spans }
@@ -110,7 +115,7 @@ pub fn Contraption.run(edit self, printed: Int) {
 // Runs for one tick of the finale.
 pub fn Contraption.come_down(edit self, printed: Int) {
   require printed >= 0
-  claim @tape.printed() >= old @tape.printed() + printed
+  claim 0 <= @tape.printed() - old @tape.printed() - printed <= (most_pieces + 1) * longest_span
   claim @tape.delivered() >= old @tape.delivered()
   claim @tick == old @tick + 1 and @collapse == old @collapse + 1
 
@@ -122,7 +127,12 @@ pub fn Contraption.come_down(edit self, printed: Int) {
 
   // Where flying furniture needs more tape than there is, it drags that out of the ticker.
   var dragged = 0
-  for turn in 0..@spans.size { dragged += max(-@slack(turn), 0) }
+  for turn in 0..@spans.size {
+    invariant 0 <= dragged <= turn * longest_span
+
+    dragged += max(-@slack(turn), 0)
+  }
+
   @feed(printed + dragged)
 }
 
@@ -231,6 +241,8 @@ fn Contraption.lower_lamp(edit self, turn: Int) {
 }
 
 fn Contraption.weigh(edit self) {
+  proved require every prop in @props { prop.strain < @tick }
+
   // A piece's strain counts the ticks in a row for which it has carried more than it bears.
   claim every turn, index in old @route {
     load = (old @hanging(turn) + old @hanging(turn + 1)) / 2

@@ -20,6 +20,15 @@ pub type Rig { pub readonly pieces: List<Piece>, pub readonly route: List<Int> =
 
 pub Rig is Json
 
+// The office has room for only so many pieces, since no two can share a square of 60 units.
+pub const most_pieces = 200
+
+pub proof fn office_fills_up(rig: Rig) {
+  claim rig.pieces.size <= most_pieces
+
+  pigeonhole_in_range(rig.pieces, piece => piece.x / 60 * 10 + piece.y / 60, 0, most_pieces)
+}
+
 // Returns a rig with nothing threaded, or none if the pieces can't stand like that.
 pub fn Rig.arranged(pieces: [Piece]) -> Rig? {
   var rig = Rig { pieces: [] }
