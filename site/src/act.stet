@@ -14,6 +14,7 @@ const burial_ticks = 240
 pub data Verdict { is_won: Bool, tick: Int, suspended: Int }
 
 pub type Act {
+  pub readonly rig: Rig,  // As it was at the start, since another tab may change the saved one.
   pub readonly machine: Contraption,
   pub readonly broker: Broker,
   pub readonly verdict: Verdict? = none,
@@ -56,13 +57,14 @@ pub proof fn every_act_ends(act: Act) {
 }
 
 pub fn Act.new(day: Day, rig: Rig) -> Act {
-  claim result.day() == day and result.machine.route == rig.route and result.verdict is none
+  claim result.day() == day and result.rig == rig and result.verdict is none
+  claim result.machine.route == rig.route
   claim result.machine.tick == 0 and result.machine.props.size == rig.pieces.size
 
   machine = Contraption(rig, day.news())
   var broker = Broker(day)
   broker.read_to(machine.tape.delivered())
-  Act { machine, broker }
+  Act { rig, machine, broker }
 }
 
 pub fn Act.day(self) -> Day { @broker.day }

@@ -4,7 +4,6 @@ import ./days { Day, ticks_a_second }
 import ./furniture { Kind }
 import ./lunch { course_at }
 import ./quotes { quote_at }
-import ./rig { Rig }
 
 pub table introduction(day: Day) -> Str {
   :monday         => "Keep the red price from his hand until he has had his coffee. A loop gathers before each hat stand."
@@ -50,7 +49,8 @@ pub fn report(day: Day, verdict: Verdict) -> Text {
 }
 
 // Returns what went wrong with the furniture during lunch, so that the player can mend it.
-pub fn mishaps(act: Act, rig: Rig) -> List<Text> {
+pub fn mishaps(act: Act) -> List<Text> {
+  rig = act.rig
   var found = List<(Int, Text)>()
   for index, prop in act.machine.props {
     if prop.fell_at is some(tick) and tick <= act.eaten() {

@@ -1,10 +1,7 @@
-import ./staging { threaded }
+import ./rig { Rig }
+import ./staging { played_out, threaded }
 
-fn mishaps_with(rig: Rig) -> List<Text> {
-  var act = Act(:tuesday, rig)
-  while not act.is_over() { act.step() }
-  mishaps(act, rig)
-}
+fn mishaps_with(rig: Rig) -> List<Text> { mishaps(played_out(:tuesday, rig)) }
 
 test "a clerk is blamed for sleeping, or for spinning too soon" {
   (x, words) = each(

@@ -37,7 +37,7 @@ pub view Notice(verdict: Verdict) {
     <p>{patter.report(rigging.day, verdict)}</p>
     if not verdict.is_won {
       // The first mishap tends to cause the rest.
-      if patter.mishaps(show.act, rigging.rig).first() is some(mishap) { <p>{mishap}</p> }
+      if patter.mishaps(show.act).first() is some(mishap) { <p>{mishap}</p> }
       <button class="primary" on.click={leave_for(rigging.day)}>"Rig it again"</button>
     } else if rigging.day.next() is some(tomorrow) {
       <button class="primary" on.click={leave_for(tomorrow)}>"On to {tomorrow.title}"</button>

@@ -64,8 +64,8 @@ fn tumble(index: Int, collapse: Int) -> F64 {
 
 // This is what the keyboard and a screen reader know of a piece.
 view Handle(index: Int, prop: Prop) {
-  live turn = rigging.rig.route.find(index)
-  live name = rigging.rig.name_of(index)
+  live turn = show.act.rig.route.find(index)
+  live name = show.act.rig.name_of(index)
   live is_idle = show.is_rigging and rigging.gesture is none
 
   <g

@@ -54,6 +54,19 @@ test "a win goes to the day that was played, whichever another tab is showing" {
   expect other.texts(css(".tickets small"))[..2] == ["★ 12 yd", "Tuesday"]
 }
 
+test "an act keeps the rig that it began with, whatever another tab does to that" {
+  (one, other) = (open_page(), open_page())
+  one.click("Show me a way")
+  one.click("Start the ticker")
+  wait(2s)
+  other.click("Reset")
+  expect turns(one) == ["1", "2", "3"]
+  wait(19s)
+  expect one.texts(css(".notice h2")) == ["Uninformed"]
+  one.click("Back to the rigging")
+  expect turns(one) == ["1", "", ""]
+}
+
 test "a saved rig that couldn't have been built is ignored" {
   tab = open_page()
   toggle(tab, ["Pulley"])
