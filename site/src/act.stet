@@ -21,6 +21,9 @@ pub type Act {
 }
   // He's stopped by the red quotation's reaching his hand, and by nothing else.
   claim @broker.is_stopped() == (@machine.tape.delivered() > @broker.day.news())
+  // Until then, he has read just the prices that have reached his hand.
+  claim @broker.prices.size
+    == min(@machine.tape.delivered().ceil_div(yard), @broker.day.morning + 1)
   // Lunch goes on only while there's some left and he hasn't heard.
   claim if @verdict is none {
     not @broker.is_stopped()

@@ -10,6 +10,9 @@ import ./show
 import ./stage { Stage }
 import ./tickets { Tickets }
 
+// Nothing on the page is left to chance, so nor is what it gives an act to start from.
+claim never uses Random
+
 view Page() {
   <main class="poster light" on.keydown={keys.press(event)}>
     <Masthead/>
