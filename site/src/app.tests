@@ -44,6 +44,17 @@ test "a rig collapses in just the same way at any frame rate, hurried or not" {
   expect aftermath(tab) == first
 }
 
+test "lunch waits while the tab is hidden" {
+  tab = open_page()
+  tab.click("Start the ticker")
+  wait(2500ms)
+  tab.hide()
+  wait(1m)
+  tab.show()
+  wait(1s)
+  expect tab.texts(css("h3 small"))[0] == "13 s to go"
+}
+
 test "a hook's ring shows the weight on it, and warns before it gives way" {
   tab = open_page()
 

@@ -1,4 +1,4 @@
-import test_tabs { css, open_tab, role, wait }
+import test_tabs { BoundingBox, BrowserTab, css, open_tab, role, wait }
 import ./audience { handle, open_page, place_of, point_in_room, toggle, turns }
 
 with test_tabs
@@ -66,6 +66,17 @@ test "the ticker can't be started while the tape doesn't reach his hand" {
   expect not tab.is_visible("No tape!") and not tab.is_disabled("Start the ticker")
 }
 
+test "a few inches of tape decide whether the ticker can be started" {
+  tab = open_tab("/")
+  toggle(tab, ["Hat stand 2", "Pulley"])
+
+  // Nine yards are 1,296 units. With their droop, the runs come to 1,300 and then 1,295.
+  for _ in 0..16 { tab.press_in(handle("Pulley"), "down") }
+  expect place_of(tab, "Pulley") == "translate(560 270)" and tab.is_disabled("Start the ticker")
+  tab.press_in(handle("Pulley"), "down")
+  expect not tab.is_disabled("Start the ticker")
+}
+
 test "a second finger doesn't take over a drag" {
   tab = open_tab("/")
   tab.finger_down(css(".scene"), 770, 540)
@@ -122,6 +133,29 @@ test "a click on the furniture does nothing while the ticker runs" {
   tab.pointer_up()
   tab.click("Back to the rigging")
   expect turns(tab) == ["1", "", ""]
+}
+
+fn figures(tab: BrowserTab) -> List<BoundingBox> {
+  tab.bounding_boxes(css(".scene > [aria-hidden] > .inked"))
+}
+
+test "after a win, the furniture is drawn on top of him" {
+  tab = open_page()
+  tab.click("Show me a way")
+  diner = css(".inked:has(> .eating-hand)")
+  expect figures(tab).map(box => box.overlaps(tab.bounding_box(diner))) == [false, false, false]
+  for label in ["Start the ticker", "Hurry"] { tab.click(label) }
+  wait(9s)
+  expect figures(tab).map(box => box.overlaps(tab.bounding_box(diner))) == [true, true, true]
+}
+
+test "a hat stand that gives way is drawn lying down" {
+  tab = open_page()
+  toggle(tab, ["Hat stand 1", "Pulley", "Hat stand 1"])
+  for _ in 0..12 { tab.press_in(handle("Pulley"), "left") }
+  for label in ["Start the ticker", "Hurry"] { tab.click(label) }
+  wait(3s)
+  expect figures(tab).map(box => box.width > 2.0 * box.height) == [true, false, false]
 }
 
 test "he eats until the news comes, and then his fork stays in the air" {
