@@ -54,9 +54,7 @@ pub type Act {
 // take about five seconds.
 pub proof fn every_act_ends(act: Act) {
   require not act.is_over()
-  claim act.machine.tick < (act.day().lunch + 10 + 4 * act.machine.props.size) * ticks_a_second by {
-    cases act.day()
-  }
+  claim act.machine.tick < (act.day().lunch + 10 + 4 * act.machine.props.size) * ticks_a_second
 }
 
 pub fn Act.new(day: Day, rig: Rig) -> Act {

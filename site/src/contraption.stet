@@ -45,6 +45,7 @@ pub type Contraption {
     @props.size == old @props.size and @capacity() <= old @capacity()
   }
 
+// The most tape that it could ever have in the air, from now on.
 pub spec fn Contraption.capacity(self) -> Int {
   claim result >= @tape.suspended()
 
@@ -73,6 +74,8 @@ pub fn Contraption.new(rig: Rig, printed: Int) -> Contraption {
   }
 
   proof office_fills_up(rig)
+
+  // A route has no more turns than there are pieces.
   proof pigeonhole_in_range(rig.route, index => index, 0, rig.pieces.size)
   proof bulk_when_threaded(tape, tape.stretches())
   Contraption { tape, props, route: rig.route, spans }
@@ -242,6 +245,8 @@ fn Contraption.lower_lamp(edit self, turn: Int) {
 
 fn Contraption.weigh(edit self) {
   proved require every prop in @props { prop.strain < @tick }
+
+  claim @tape.printed() == old @tape.printed() and @tape.delivered() == old @tape.delivered()
 
   // A piece's strain counts the ticks in a row for which it has carried more than it bears.
   claim every turn, index in old @route {

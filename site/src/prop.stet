@@ -83,6 +83,8 @@ pub fn Prop.fly_at_broker(edit self, number: Int, ticks: Int) {
   landing = landings[number % landings.size] + point(-12, 24) * F64(number / landings.size % 3)
 
   pull = min(F64(ticks * ticks) * 0.00002, 0.1)
+
+  // It goes only part of the way to a spot in the room, so it stays inside.
   prove 0.00001 <= pull <= 0.1
   prove 800.0 <= landing.x <= 1160.0 and 200.0 <= landing.y <= 560.0
   @strain = 0

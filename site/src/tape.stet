@@ -79,15 +79,6 @@ spec fn Tape.holds(self, stretch: Int, position: Int) -> Bool {
 pub proof fn every_inch_is_somewhere(tape: Tape, position: Int) {
   require 0 <= position < tape.printed()
   claim position < tape.delivered() or any at in 0..tape.stretches() { tape.holds(at, position) }
-
-  if position >= tape.delivered() { is_held_before(tape, position, tape.stretches()) }
-}
-
-proof fn is_held_before(tape: Tape, position: Int, end: Int) {
-  require 0 <= end <= tape.stretches() and tape.marks[end] <= position < tape.printed()
-  claim any at in 0..end { tape.holds(at, position) }
-
-  if end > 0 and not tape.holds(end - 1, position) { is_held_before(tape, position, end - 1) }
 }
 
 pub proof fn no_inch_is_in_two_places(tape: Tape, position: Int, one: Int, other: Int) {
