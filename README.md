@@ -22,21 +22,28 @@ The foot of the poster says what each piece does. Every day is open from the sta
 
 | Rule | Proved | Only tested |
 |-|-|-|
-| The tape is one unbroken ribbon, and every printed inch is somewhere in the room | In the tape's account, each printed inch is in exactly one span, coil or heap (tape.stet). None is unprinted, or comes back from his hand (act.stet). | That the drawing is one joined ribbon inside the room, with each yard at its length to within half an inch, and that no span has to stretch. These are tried on generated rigs. |
-| Prices arrive in order | No tape overtakes other tape (tape.stet). He reads the prices in the order printed, skips none, and reads none after the red one (broker.stet), which is the day's only ruinous price (quotes.stet). | That the page shows those prices. |
-| A bad enough price stops him | He's stopped exactly when the red quotation reaches his hand. A day is won only at the end of lunch, with him not yet stopped and with the yards that the bill asks for, and is never lost with that many. A verdict never changes (act.stet). | That his fork stops, that the act ends, and that the paper piles over his hat either way. |
-| The same rig always runs the same way | The compiler checks that a tick uses no clock and no random numbers (act.stet). | That a collapsing rig ends in the same picture at two frame rates, and when hurried. |
-| Every day can be won with the furniture provided | | A winning rig for each of the seven days is played, by the rules and on the page. |
+| The tape is one unbroken ribbon, and every printed inch is somewhere in the room | In the tape's account, each printed inch is in exactly one span, coil or heap (tape.stet, contraption.stet). None is unprinted, or comes back from his hand (act.stet). Every hook stays in the room (prop.stet). | On generated rigs, that the drawing is one joined ribbon inside the room, with each yard at its length to within half an inch, and that no span has to stretch. At the end of a win on each day, that the page draws just that ribbon. |
+| Prices arrive in order | No tape overtakes other tape (tape.stet). He reads the prices in the order printed, each when it reaches his hand, and none after the red one (broker.stet, act.stet), which is the day's only ruinous price (quotes.stet). | On each day, that every yard on the page shows its own price, and that only the ruinous one is marked red. |
+| A bad enough price stops him | He's stopped exactly when the red quotation reaches his hand. A day is won only at the end of lunch, with him not yet stopped and with the yards that the bill asks for, and is never lost with that many. A verdict never changes (act.stet). | That his fork stops. |
+| Loops gather weight | Until a win's finale, a piece of any kind gives way once it has carried more than it bears for long enough, unless tape is still dropping from another. No other piece does. Its two spans and its coil all stay in the air, as one span (contraption.stet). | What each kind bears, that "long enough" is 50 ticks, and how a fall is drawn. |
+| The act ends | With any rig, it's over within 10 seconds of the time allowed for lunch, plus 4 for each piece. No tick can hang or panic (act.stet, bulk.stet). | That generated rigs end within 10 seconds of the verdict, that the page goes on playing ticks, and that drawing them doesn't hang or panic. |
+| Everything comes down on him anyway | Win or lose, the act isn't over until he has heard, and a set length of paper has followed the news (act.stet). On each day, a heap of that length tops his hat (coils.stet). | On generated rigs, that the final heap, which can be a little longer, tops it too, and that the furniture lands on him after a win. |
+| The same rig always runs the same way | Extra ticks change nothing once it's over (act.stet). The compiler checks that a tick uses no clock (act.stet), and that the page uses no random numbers (app.stet). | That a collapsing rig ends in the same picture at two frame rates, and when hurried. That hiding the tab pauses an act, and that rigging in another tab doesn't alter it. |
+| Every day can be won with the furniture provided | Each day has a rig that wins, that the morning's tape is enough for, and that can be reached by moving and threading the day's furniture. The compiler plays all seven (playbill.stet). A saved rig is used only if it has just that furniture (book.stet). | That those rigs win on the page, and that the ticker won't start on a rig that's too long. |
 | Each day has a faster ticker and a longer lunch | All of it (days.stet). | |
-| His expression never changes | | His face is a view with no inputs. A test compares it each second of a win and of a loss. |
+| His expression never changes | Nothing, since no claim can say what a view draws. | That his face has no parameters and reads no state. In each second of a win and of a loss, that every feature keeps its outline, class, place and size, and that only hooks are drawn after it. |
 
-It's also proved that a rig keeps its pieces in bounds and their hooks apart, and threads none twice (rig.stet), and that a win never lowers a record (book.stet). How the tape sags, what each device does, and the gestures are only tested. Tests check when each sound is cued, but not how it sounds.
+It's also proved that a rig keeps its pieces in bounds and their hooks apart, and threads none twice (rig.stet), and that a win never lowers a record (book.stet). A saved rig is checked against those rules at run time, as it's read.
+
+The proofs stop at the rules' files, so the state and the views are only tested. So are how the tape sags, what each device does, and the gestures. Generated rigs start from the house's rig, from the office as it's found, and from furniture scattered at random. Tests check when each sound is cued, but nothing checks how it sounds, or what colors the style sheets give.
+
+The compiler notes that `winnable_days` is slow to work out. That's the proof that each day can be won, and it takes about a second.
 
 ## The code
 
 All of it is in site/src.
 
-- **The rules** have no vars or views. `tape` keeps the account, `rig` is what the player builds, `contraption` runs tape through it, and `act` races that against the lunch. `ribbon` works out where each yard is, and `grip` is one gesture. `days` and `playbill` have the levels.
+- **The rules** have no vars or views. `tape` keeps the account, `rig` is what the player builds, `contraption` runs tape through it, and `act` races that against the lunch. `ribbon` works out where each yard is, and `grip` is one gesture. `days` and `playbill` have the levels, and `bulk` is only a proof.
 - **The state** is in `rigging` and `show`.
 - **The views** start at `app`, and the drawings are in art/.
 
