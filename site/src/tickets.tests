@@ -45,6 +45,16 @@ test "Undo doesn't erase what another tab has done" {
   expect turns(one) == ["1", "2", "3"] and one.is_disabled("Undo")
 }
 
+test "Undo brings back a player's own rig after a look at another day, in this tab or another" {
+  pages = [open_page(), open_page()]
+  toggle(pages[0], ["Hat stand 2"])
+  pages[0].click("Show me a way")
+  onlooker = pages[each(0, 1)]
+  for date in [22, 21] { choose_day(onlooker, date) }
+  pages[0].press("ctrl+z")
+  expect turns(pages[0]) == ["1", "", "2"]
+}
+
 test "a win goes to the day that was played, whichever another tab is showing" {
   (one, other) = (open_page(), open_page())
   one.click("Show me a way")
