@@ -1,5 +1,5 @@
-import test_tabs { css, wait }
-import ./audience { choose_day, open_page, toggle, turns }
+import test_tabs { BrowserTab, css, wait }
+import ./audience { choose_day, handle, open_page, place_of, toggle, turns }
 
 with test_tabs
 
@@ -91,4 +91,55 @@ test "the page can be played when nothing can be saved" {
   tab.set_storage_full(true)
   toggle(tab, ["Pulley", "Hat stand 2"])
   expect turns(tab) == ["1", "2", "3"]
+}
+
+type Deed = thread | move | show_a_way | reset | undo | turn_day
+type Seat = Int where 0 <= it <= 1
+type Deeds = List<(Seat, Deed)> where it.size <= 16
+
+// Monday and Tuesday both have this piece, so its place and the hooks' numbers tell rigs apart.
+fn picture(tab: BrowserTab) -> List<Text> { turns(tab) + [place_of(tab, "Hat stand 2")] }
+
+fn alter(tab: BrowserTab, deed: Deed) {
+  match deed {
+    :thread => toggle(tab, ["Hat stand 2"])
+    :move => tab.press_in(handle("Hat stand 2"), "left")
+    :show_a_way => tab.click("Show me a way")
+    :reset => tab.click("Reset")
+    :undo => tab.press("ctrl+z")
+    :turn_day => choose_day(tab, if turns(tab).size == 3 { 22 } else { 21 })
+  }
+}
+
+test "every change is kept, and can be undone until another tab changes that day's rig" (
+  deeds: Deeds,
+) {
+  set_time_limit(120s)
+  pages = [open_page(), open_page()]
+  var rigs = [picture(pages[0]), []], days = [0, 1]
+  alter(pages[1], :turn_day)
+  rigs[1] = picture(pages[1])
+
+  // Each step has the seat that took it, its day, and the rig that it replaced.
+  var steps = List<(Int, Int, List<Text>)>()
+  for (seat, deed) in deeds {
+    day = days[seat]
+    alter(pages[seat], deed)
+    if deed == :turn_day {
+      days[seat] = 1 - day
+    } else if deed == :undo {
+      if steps.find_last_where(step => step.0 == seat and step.1 == day) is some(at) {
+        rigs[day] = steps.remove(at).2
+      }
+    } else if picture(pages[seat]) != rigs[day] {
+      steps.retain(step => step.0 == seat or step.1 != day)
+      steps.push((seat, day, rigs[day]))
+      rigs[day] = picture(pages[seat])
+    }
+
+    for at, tab in pages {
+      expect picture(tab) == rigs[days[at]]
+      expect tab.is_enabled("Undo") == steps.any(step => step.0 == at and step.1 == days[at])
+    }
+  }
 }
