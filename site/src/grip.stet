@@ -8,8 +8,8 @@ pub type Grip {
   pub readonly rig: Rig,
   pub readonly held: Target,
   pub readonly at: Point,
+  pub readonly before: Rig,
   pressed_at: Point,
-  before: Rig,
   reach: F64,
   is_drag: Bool = false,
 }

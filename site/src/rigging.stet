@@ -2,34 +2,38 @@
 // to.
 import storage
 import extra/undo { History }
-import extra/undo { History }
 import ./book { Book }
 import ./days { Day }
 import ./geometry { Point }
 import ./grip { Grip }
 import ./rig { Rig }
 
-live book = storage.slot("uninformed-broker", Book {}, on.outside_change: start_afresh())
+// This tab's changes to one day's rig, and the rig that they led to.
+data Trail { history: History<Rig>, end: Rig }
+
+live book = storage.slot("uninformed-broker", Book {}, on.outside_change: catch_up())
 
 pub var day = @book.value.last_day
 pub var gesture: Grip? = none
-var history = History<Rig>.new()
+var trails = Map<Day, Trail>()
 
 live settled = @book.value.rig_for(@day)
 pub live records = @book.value.records
 pub live rig = @gesture?.rig else @settled
 pub live is_too_long = @rig.length() > @day.news()
-pub live can_undo = @history.can_undo()
+pub live can_undo = @trails.get(@day) is some(trail) and trail.history.can_undo()
 
 pub fn turn_to(chosen: Day) {
-  start_afresh()
+  let_go()
   @day = chosen
   @book.change(it => it.last_day = chosen)
 }
 
-fn start_afresh() {
-  let_go()
-  @history.clear()
+// Once another tab has changed a rig, a drag or an Undo of the old one would erase its work.
+fn catch_up() {
+  if @gesture is some(grip) and grip.before != @settled { let_go() }
+  saved = @book.value
+  @trails.retain((rigged, trail) => trail.end == saved.rig_for(rigged))
 }
 
 pub fn record_win(yards: Int) {
@@ -39,8 +43,12 @@ pub fn record_win(yards: Int) {
 
 pub fn set(next: Rig) {
   let_go()
-  if next == @settled { return }
-  @history.record(@settled)
+  before = copy @settled
+  if next == before { return }
+
+  edit trail = @trails.get_or_insert(@day, Trail { history: History.new(), end: next })
+  trail.history.record(before)
+  trail.end = next
   save(next)
 }
 
@@ -61,8 +69,10 @@ pub fn nudge(index: Int, right: Int, down: Int) { change(it => it.nudge(index, r
 
 pub fn undo() {
   let_go()
-  var earlier = copy @settled
-  if @history.undo(edit earlier) { save(earlier) }
+  edit trail = @trails.get(@day) else return
+  if not trail.history.undo(edit trail.end) { return }
+  earlier = copy trail.end
+  save(earlier)
 }
 
 pub fn press(spot: Point, reach: F64) { @gesture = Grip.press(@settled, spot, reach) }

@@ -1,5 +1,5 @@
 import test_tabs { BoundingBox, BrowserTab, css, open_tab, role, wait }
-import ./audience { handle, open_page, place_of, point_in_room, toggle, turns }
+import ./audience { choose_day, handle, open_page, place_of, point_in_room, toggle, turns }
 
 with test_tabs
 
@@ -110,6 +110,18 @@ test "an interrupted touch doesn't end a drag that the mouse began" {
   expect place_of(tab, "Hat stand 2") == "translate(870 310)"
   tab.pointer_up()
   expect place_of(tab, "Hat stand 2") == "translate(870 310)" and not tab.is_disabled("Undo")
+}
+
+test "a drag is abandoned if another tab changes its rig, but not if it changes another day's" {
+  (date, place) = each((21, "translate(770 310)"), (22, "translate(870 310)"))
+  (one, other) = (open_page(), open_page())
+  point_in_room(one, 770, 540)
+  one.pointer_down()
+  point_in_room(one, 1100, 540)
+  choose_day(other, date)
+  toggle(other, ["Hat stand 1"])
+  one.pointer_up()
+  expect place_of(one, "Hat stand 2") == place
 }
 
 test "resting on a hook names its piece, until it's dragged" {
