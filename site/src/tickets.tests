@@ -55,6 +55,15 @@ test "Undo brings back a player's own rig after a look at another day, in this t
   expect turns(pages[0]) == ["1", "", "2"]
 }
 
+test "a tab that slept through another's change doesn't put the old rig back" {
+  tab = open_page()
+  toggle(tab, ["Pulley"])
+  saved = tab.stored(:local, "uninformed-broker") else panic("nothing was saved")
+  tab.store(:local, "uninformed-broker", saved.replace("560", "600"), is_heard: false)
+  toggle(tab, ["Hat stand 2"])
+  expect place_of(tab, "Pulley") == "translate(600 110)"
+}
+
 test "a win goes to the day that was played, whichever another tab is showing" {
   (one, other) = (open_page(), open_page())
   one.click("Show me a way")
