@@ -1,5 +1,7 @@
+import json
 import test_tabs { BrowserTab, css, wait }
 import ./audience { choose_day, handle, open_page, place_of, toggle, turns }
+import ./book { Book }
 
 with test_tabs
 
@@ -151,4 +153,28 @@ test "every change is kept, and can be undone until another tab changes that day
       expect tab.is_enabled("Undo") == steps.any(step => step.0 == at and step.1 == days[at])
     }
   }
+}
+
+fn saved_book(tab: BrowserTab) -> Book {
+  text = tab.stored(:local, "uninformed-broker") else panic("nothing was saved")
+  json.try_decode<Book>(text) else panic("what was saved can't be read")
+}
+
+test "whatever a tab does first on waking, the rigs and records that it missed are kept" {
+  tab = open_page()
+  toggle(tab, ["Pulley"])
+
+  // This browser only writes the book that the first one misses.
+  elsewhere = test_tabs.open_tab("/", browser: "elsewhere")
+  for deed in [Deed.move, :turn_day, :show_a_way] { alter(elsewhere, deed) }
+  var missed = saved_book(elsewhere)
+  missed.record_win(:tuesday, 21)
+  tab.store(:local, "uninformed-broker", json.encode(missed), is_heard: false)
+
+  alter(tab, each(Deed.all))
+  expect saved_book(tab).rigs == missed.rigs and saved_book(tab).records == missed.records
+
+  // It has caught up, and has no steps of its own left to take back.
+  for page in [tab, elsewhere] { choose_day(page, 21) }
+  expect picture(tab) == picture(elsewhere) and tab.is_disabled("Undo")
 }
