@@ -21,6 +21,18 @@ pub fn Book.rig_for(self, day: Day) -> Rig {
   if @rigs.get(day) is some(saved) and saved.kinds() == opening.kinds() { saved } else { opening }
 }
 
+// A tab that was asleep may have missed another's change, and mustn't write over what it never saw.
+pub fn Book.replace_rig(edit self, day: Day, seen: Rig, next: Rig) -> Bool {
+  claim result == (old @rig_for(day) == seen)
+  claim if result { @rigs.get(day) == next } else { identical(self, old self) }
+  claim every other: Day { other == day or @rigs.get(other) == (old @rigs).get(other) }
+  claim @records == old @records
+
+  if @rig_for(day) != seen { return false }
+  @rigs[day] = next
+  true
+}
+
 pub fn Book.record_win(edit self, day: Day, yards: Int) {
   claim @records.get(day) is some(record) and record >= yards
   claim every won, record in old @records { @records.get(won) is some(now) and now >= record }

@@ -44,17 +44,17 @@ pub fn record_win(yards: Int) {
 pub fn set(next: Rig) {
   let_go()
   before = copy @settled
-  if next == before { return }
+  if next == before or not save(next) { return }
 
   edit trail = @trails.get_or_insert(@day, Trail { history: History.new(), end: next })
   trail.history.record(before)
   trail.end = next
-  save(next)
 }
 
-fn save(next: Rig) {
-  today = @day
-  @book.change(it => it.rigs[today] = copy next)
+// Returns false if another tab has changed the day's rig meanwhile.
+fn save(next: Rig) -> Bool {
+  (today, seen) = (@day, @settled)
+  @book.change(it => it.replace_rig(today, seen, next))
 }
 
 fn change(make_change: fn(edit Rig)) {
@@ -69,10 +69,8 @@ pub fn nudge(index: Int, right: Int, down: Int) { change(it => it.nudge(index, r
 
 pub fn undo() {
   let_go()
-  edit trail = @trails.get(@day) else return
-  if not trail.history.undo(edit trail.end) { return }
-  earlier = copy trail.end
-  save(earlier)
+  var trail = @trails.get(@day) else return
+  if trail.history.undo(edit trail.end) and save(trail.end) { @trails[@day] = trail }
 }
 
 pub fn press(spot: Point, reach: F64) { @gesture = Grip.press(@settled, spot, reach) }

@@ -178,3 +178,16 @@ test "whatever a tab does first on waking, the rigs and records that it missed a
   for page in [tab, elsewhere] { choose_day(page, 21) }
   expect picture(tab) == picture(elsewhere) and tab.is_disabled("Undo")
 }
+
+test "a tab that has missed only another day's news takes a change, and keeps its Undo" {
+  tab = open_page()
+  toggle(tab, ["Pulley"])
+  var missed = saved_book(tab)
+  missed.record_win(:tuesday, 21)
+  tab.store(:local, "uninformed-broker", json.encode(missed), is_heard: false)
+
+  toggle(tab, ["Hat stand 2"])
+  expect turns(tab) == ["1", "2", "3"] and tab.texts(css(".record")) == ["★ 21 yd"]
+  for _ in 0..2 { tab.click("Undo") }
+  expect turns(tab) == ["1", "", ""]
+}
