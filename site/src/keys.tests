@@ -24,3 +24,11 @@ test "starting the ticker in the middle of a drag abandons the drag" {
   tab.press("s")
   expect place_of(tab, "Hat stand 1") == "translate(340 310)" and turns(tab) == ["1", "", ""]
 }
+
+test "S that's held a moment too long still starts the ticker" {
+  tab = open_page()
+  tab.key_down("s")
+  tab.key_repeat("s")
+  tab.key_up("s")
+  expect tab.is_visible("Back to the rigging")
+}
