@@ -1,5 +1,5 @@
 import test_tabs { css, wait }
-import ./audience { open_page, place_of, point_in_room, toggle, turns }
+import ./audience { handle, open_page, place_of, point_in_room, toggle, turns }
 
 with test_tabs
 
@@ -31,4 +31,29 @@ test "S that's held a moment too long still starts the ticker" {
   tab.key_repeat("s")
   tab.key_up("s")
   expect tab.is_visible("Back to the rigging")
+}
+
+test "a key that's held does no more than a tap, unless it's an arrow that's moving a piece" {
+  tab = open_page()
+  is_rigging = each(true, false)
+  arrows: List<Text> = ["left", "down", "right", "up"]
+  letters = List.filled_by(26, at => "{Char('a' + u8(at))}")
+  for key in letters + ["enter", "space", "escape"] + arrows {
+    if tab.is_visible("Start the ticker") != is_rigging { tab.click(css("#start")) }
+    tab.focus(handle("Pulley"))
+    tab.key_down(key)
+    tapped = (tab.screen(), place_of(tab, "Pulley"))
+    tab.key_repeat(key)
+    tab.key_up(key)
+    did_more = (tab.screen(), place_of(tab, "Pulley")) != tapped
+    expect (key, did_more) == (key, is_rigging and arrows.has(key))
+  }
+}
+
+test "Undo goes on while it's held" {
+  tab = open_page()
+  toggle(tab, ["Pulley", "Hat stand 2"])
+  for key in ["ctrl", "z"] { tab.key_down(key) }
+  tab.key_repeat("z")
+  expect turns(tab) == ["1", "", ""]
 }
