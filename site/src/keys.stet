@@ -16,6 +16,9 @@ var listener = Listener()
 pub fn press(event: KeyEvent) {
   if event.key == "Escape" { rigging.let_go() }
   order = @listener.press(event, @commands) else return
+
+  // The others are switches, which a held key would turn on and off.
+  if event.repeat and order != :undo { return }
   match order {
     :start_or_stop => show.start_or_stop()
     :hurry => show.toggle_hurry()

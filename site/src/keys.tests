@@ -1,4 +1,4 @@
-import test_tabs { css, wait }
+import test_tabs { BrowserTab, css, wait }
 import ./audience { handle, open_page, place_of, point_in_room, toggle, turns }
 
 with test_tabs
@@ -33,6 +33,10 @@ test "S that's held a moment too long still starts the ticker" {
   expect tab.is_visible("Back to the rigging")
 }
 
+fn controls(tab: BrowserTab) -> List<Text> {
+  tab.texts(css("#start, [aria-pressed=true], [aria-selected=true]")) + [place_of(tab, "Pulley")]
+}
+
 test "a key that's held does no more than a tap, unless it's an arrow that's moving a piece" {
   tab = open_page()
   is_rigging = each(true, false)
@@ -42,11 +46,10 @@ test "a key that's held does no more than a tap, unless it's an arrow that's mov
     if tab.is_visible("Start the ticker") != is_rigging { tab.click(css("#start")) }
     tab.focus(handle("Pulley"))
     tab.key_down(key)
-    tapped = (tab.screen(), place_of(tab, "Pulley"))
+    tapped = controls(tab)
     tab.key_repeat(key)
     tab.key_up(key)
-    did_more = (tab.screen(), place_of(tab, "Pulley")) != tapped
-    expect (key, did_more) == (key, is_rigging and arrows.has(key))
+    expect (controls(tab) != tapped) == (is_rigging and arrows.has(key))
   }
 }
 

@@ -91,7 +91,7 @@ fn steer(index: Int, event: KeyEvent) {
     "ArrowRight" => rigging.nudge(index, 10, 0)
     "ArrowUp" => rigging.nudge(index, 0, -10)
     "ArrowDown" => rigging.nudge(index, 0, 10)
-    "Enter" | " " => rigging.toggle(index)
+    "Enter" | " " => if not event.repeat { rigging.toggle(index) }
     else => return
   }
 
