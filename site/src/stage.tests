@@ -56,6 +56,12 @@ test "the keyboard moves and threads a piece, but not while the ticker runs" {
   expect place_of(tab, "Pulley") == "translate(570 130)" and turns(tab) == ["1", "2", ""]
 }
 
+test "Alt+Left, which is the browser's Back, doesn't move a piece" {
+  tab = open_tab("/")
+  tab.press_in(handle("Pulley"), "alt+left")
+  expect place_of(tab, "Pulley") == "translate(560 110)"
+}
+
 test "the ticker can't be started while the tape doesn't reach his hand" {
   tab = open_tab("/")
   toggle(tab, ["Hat stand 1", "Hat stand 2", "Hat stand 1"])
