@@ -62,6 +62,18 @@ test "Alt+Left, which is the browser's Back, doesn't move a piece" {
   expect place_of(tab, "Pulley") == "translate(560 110)"
 }
 
+test "a piece answers each of its keys, but leaves those with Ctrl, Alt or Meta to the browser" {
+  tab = open_tab("/")
+  for held in ["ctrl+", "alt+", "meta+", "ctrl+shift+", "shift+", ""] {
+    for key in ["left", "right", "up", "down", "enter", "space"] {
+      before = (turns(tab), place_of(tab, "Pulley"))
+      tab.press_in(handle("Pulley"), "{held}{key}")
+      is_answered = (turns(tab), place_of(tab, "Pulley")) != before
+      expect is_answered == (held is "shift+" | "")
+    }
+  }
+}
+
 test "the ticker can't be started while the tape doesn't reach his hand" {
   tab = open_tab("/")
   toggle(tab, ["Hat stand 1", "Hat stand 2", "Hat stand 1"])
