@@ -85,7 +85,7 @@ view Handle(index: Int, prop: Prop) {
 }
 
 fn steer(index: Int, event: KeyEvent) {
-  if not show.is_rigging { return }
+  if not show.is_rigging or event.ctrl or event.alt or event.meta { return }
   match event.key {
     "ArrowLeft" => rigging.nudge(index, -10, 0)
     "ArrowRight" => rigging.nudge(index, 10, 0)
