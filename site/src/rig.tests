@@ -43,6 +43,13 @@ test "a nudge hops over a piece that's in the way" {
   expect rig.pieces[0].x == 760
 }
 
+test "a piece that's lowered over the broker stops above him, by the keys or by a drag" {
+  var rig = sample()
+  rig.move(1, 1100, 190)
+  if each(true, false) { rig.nudge(1, 0, 10) } else { rig.move(1, 1100, 191) }
+  expect (rig.pieces[1].x, rig.pieces[1].y) == (1100, 190)
+}
+
 test "a rig's length is that of its straight runs, and a little for the droop" {
   var rig = sample()
   expect rig.length() / inch == 207  // It's 826 units from the spout to the hand.
