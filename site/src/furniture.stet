@@ -51,10 +51,15 @@ pub fn Piece.is_in_bounds(self) -> Bool {
     and (free_from <= @x <= free_to or @y <= headroom)
 }
 
+fn Piece.gap_to(self, x: Int, y: Int) -> Int { (@x - x).abs() + (@y - y).abs() }
+
 // Returns the piece as near to this spot as its kind can go.
 pub fn Piece.moved_toward(self, x: Int, y: Int) -> Piece {
   claim result.kind == @kind and result.is_in_bounds()
   claim if (Piece { kind: @kind, x, y }).is_in_bounds() { result.x == x and result.y == y }
+  claim every other: Piece {
+    if other.kind == @kind and other.is_in_bounds() { result.gap_to(x, y) <= other.gap_to(x, y) }
+  }
 
   level = y.clamp(@kind.highest, @kind.lowest)
   across = if level <= headroom { x.clamp(50, 1150) } else { x.clamp(free_from, free_to) }

@@ -63,6 +63,10 @@ pub fn Rig.move(edit self, index: Int, x: Int, y: Int) {
 pub fn Rig.nudge(edit self, index: Int, right: Int, down: Int) {
   require 0 <= index < @pieces.size
 
+  // It keeps to the line that it's pushed along.
+  claim if right == 0 { @pieces[index].x == old @pieces[index].x }
+  claim if down == 0 { @pieces[index].y == old @pieces[index].y }
+
   start = copy @pieces[index]
   for steps in 1..=40 {
     @move(index, start.x + right * steps, start.y + down * steps)
