@@ -58,12 +58,16 @@ pub fn Piece.moved_toward(self, x: Int, y: Int) -> Piece {
   claim result.kind == @kind and result.is_in_bounds()
   claim if (Piece { kind: @kind, x, y }).is_in_bounds() { result.x == x and result.y == y }
   claim every other: Piece {
-    if other.kind == @kind and other.is_in_bounds() { result.gap_to(x, y) <= other.gap_to(x, y) }
+    if other.kind == @kind and other.is_in_bounds() {
+      (result.x - x).abs() + (result.y - y).abs() <= (other.x - x).abs() + (other.y - y).abs()
+    }
   }
 
   level = y.clamp(@kind.highest, @kind.lowest)
   across = if level <= headroom { x.clamp(50, 1150) } else { x.clamp(free_from, free_to) }
-  Piece { kind: @kind, x: across, y: level }
+  beside = Piece { kind: @kind, x: across, y: level }
+  above = Piece { kind: @kind, x: x.clamp(50, 1150), y: headroom }
+  if above.is_in_bounds() and above.gap_to(x, y) < beside.gap_to(x, y) { above } else { beside }
 }
 
 const elbow_room = 60

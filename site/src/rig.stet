@@ -69,7 +69,9 @@ pub fn Rig.nudge(edit self, index: Int, right: Int, down: Int) {
 
   start = copy @pieces[index]
   for steps in 1..=40 {
-    @move(index, start.x + right * steps, start.y + down * steps)
+    next = start.moved_toward(start.x + right * steps, start.y + down * steps)
+    if (right == 0 and next.x != start.x) or (down == 0 and next.y != start.y) { return }
+    @move(index, next.x, next.y)
     if @pieces[index] != start { return }
   }
 }
