@@ -122,6 +122,13 @@ test "a lever stays level if it's beside the loop, or above it" {
   expect machine.props[0].wakefulness(machine.tick) == :asleep
 }
 
+test "a loop tips a lever that's close under a steep span" {
+  // The taut tape passes 27 units over the middle of the pan, and is below it at the far rim.
+  var machine = strung([(:fan, 300, 120), (:pulley, 400, 400), (:lever, 350, 320)])
+  run_for(edit machine, 900)
+  expect machine.props[2].has_started()
+}
+
 test "two yards of loop pull a lamp down, which lets the next loop fall" {
   var machine = strung([(:fan, 220, 240), (:lamp, 340, 200), (:pulley, 460, 300)])
   run_for(edit machine, 215)
