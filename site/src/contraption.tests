@@ -129,6 +129,27 @@ test "a loop tips a lever that's close under a steep span" {
   expect machine.props[2].has_started()
 }
 
+type FreeFloor = Int where 210 <= it <= 870
+
+test "any loop that sags to the middle of a pan has tipped it" (x: FreeFloor, part: u8, drop: u8) {
+  hooks = [(Kind.fan, 540, 200), (Kind.pulley, x, 430)]
+  across = 540 + (x - 540) * Int(part) / 255
+  level = level_at(strung(hooks), across).ceil().to_int_clamped() + 1 + Int(drop) % 128
+  if hooks.any(hook => (hook.1 - across).abs() < 60 and (hook.2 - level).abs() < 60) { return }
+
+  var machine = strung(hooks + [(:lever, across, level)])
+  machine.run(0)
+  expect not machine.props[2].has_started()
+  while machine.tick < 600 and level_at(machine, across) < F64(level) { machine.run(inch) }
+  if machine.tick < 600 { expect machine.props[2].has_started() }
+}
+
+fn level_at(machine: Contraption, x: Int) -> F64 {
+  span = machine.spans[1]
+  Sag(span.from, span.to, to_units(machine.hanging(1))).lowest_between(F64(x), F64(x))
+    else panic("the span doesn't pass there")
+}
+
 test "two yards of loop pull a lamp down, which lets the next loop fall" {
   var machine = strung([(:fan, 220, 240), (:lamp, 340, 200), (:pulley, 460, 300)])
   run_for(edit machine, 215)
