@@ -217,10 +217,9 @@ fn Contraption.try_lever(edit self, index: Int) {
   }
 }
 
-// Tape presses on a pan only by sagging onto it, and not if it was strung below.
 fn Contraption.is_pressed_on(self, pan: Point) -> Bool {
   for turn, span in @spans {
-    if span.reaches(pan, @hanging(turn)) and not span.reaches(pan, span.taut) { return true }
+    if span.presses_on(pan, @hanging(turn)) { return true }
   }
 
   false

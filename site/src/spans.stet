@@ -31,10 +31,16 @@ fn Span.new(from: Point, to: Point, gathers: Bool) -> Span {
   }
 }
 
-// Whether this length of tape would hang as low as a lever's pan, where it crosses that.
-pub fn Span.reaches(self, pan: Point, length: Int) -> Bool {
+// Tape presses on a lever's pan only by sagging onto it, and not if it was strung below. A slope
+// may be strung below one rim and yet over the middle, so that's tried by itself too.
+pub fn Span.presses_on(self, pan: Point, length: Int) -> Bool {
+  [pan_reach, 0.0].any(reach => @reaches(pan, reach, length) and not @reaches(pan, reach, @taut))
+}
+
+// Whether this length of tape would hang as low as a pan, within `reach` of its middle.
+fn Span.reaches(self, pan: Point, reach: F64, length: Int) -> Bool {
   curve = Sag(@from, @to, to_units(length))
-  curve.lowest_between(pan.x - pan_reach, pan.x + pan_reach) is some(level) and level >= pan.y
+  curve.lowest_between(pan.x - reach, pan.x + reach) is some(level) and level >= pan.y
 }
 
 pub fn spans_along(props: [Prop], route: [Int]) -> List<Span> {
