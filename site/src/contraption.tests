@@ -129,6 +129,15 @@ test "a loop tips a lever that's close under a steep span" {
   expect machine.props[2].has_started()
 }
 
+test "tape that drops from a toppled hat stand tips a lever as it lands, and not before" {
+  var machine = strung([(:pulley, 186, 80), (:hat_stand, 290, 310), (:lever, 400, 500)])
+  while machine.slip is none { machine.run(inch) }
+  run_for(edit machine, 23)
+  expect not machine.props[2].has_started()
+  machine.run(inch)
+  expect machine.props[2].has_started()
+}
+
 type FreeFloor = Int where 210 <= it <= 870
 
 test "any loop that sags to the middle of a pan has tipped it" (x: FreeFloor, part: u8, drop: u8) {
