@@ -74,6 +74,36 @@ test "a coil is still one ribbon as it drops from a fallen drum or clerk" {
   }
 }
 
+fn is_drawn_down_to(machine: Contraption, pan: Point) -> Bool {
+  for turn in 0..machine.spans.size {
+    path = span_path(machine, turn)
+    for at in 1..path.size {
+      (from, to) = (path[at - 1], path[at])
+      is_across = min(from.x, to.x) <= pan.x + 26.0 and max(from.x, to.x) >= pan.x - 26.0
+      if is_across and max(from.y, to.y) >= pan.y - 2.0 { return true }
+    }
+  }
+
+  false
+}
+
+test "no lever tips until tape is drawn as low as its pan" (changes: List<Meddling>, seed: u32) {
+  set_time_limit(120s)
+  for day in Day.all.filter(day => opening_rig(day).kinds().has(:lever)) {
+    for rig in players_rigs(day, changes, seed) {
+      var act = Act(day, rig)
+      while act.verdict is none {
+        act.step()
+        for prop in act.machine.props {
+          if prop.kind == :lever and prop.started_at == act.machine.tick {
+            expect is_drawn_down_to(act.machine, prop.hook)
+          }
+        }
+      }
+    }
+  }
+}
+
 fn expect_buried(act: Act) {
   expect act.broker.is_stopped()
 
