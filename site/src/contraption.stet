@@ -219,7 +219,8 @@ fn Contraption.try_lever(edit self, index: Int) {
 
 fn Contraption.is_pressed_on(self, pan: Point) -> Bool {
   for turn, span in @spans {
-    if span.presses_on(pan, @hanging(turn)) { return true }
+    is_dropping = @slip is some(slip) and slip.turn == turn and @tick < slip.tick + slip_ticks
+    if not is_dropping and span.presses_on(pan, @hanging(turn)) { return true }
   }
 
   false
