@@ -12,6 +12,17 @@ test "a clerk is blamed for sleeping, or for spinning too soon" {
   expect mishaps_with(rig) == [words]
 }
 
+test "a clerk who comes unwound is blamed before a hat stand that falls five seconds later" {
+  rig = threaded([
+    (:hat_stand, 280, 310), (:clerk, 400, 400), (:pulley, 500, 80), (:hat_stand, 660, 310),
+    (:lever, 210, 420),
+  ])
+  expect mishaps_with(rig) == [
+    "The clerk was woken too early, and came unwound.",
+    "Hat stand 2 gave way under more than 4 yards.",
+  ]
+}
+
 expect mishaps_with(threaded([(:pulley, 150, 80), (:hat_stand, 400, 310)]))
   == ["Hat stand gave way under more than 4 yards."]
 
