@@ -53,14 +53,16 @@ pub fn mishaps(act: Act) -> List<Text> {
   rig = act.rig
   var found = List<(Int, Text)>()
   for index, prop in act.machine.props {
+    is_bobbin = prop.kind == :clerk and rig.route.has(index)
+    stood_until = min(prop.fell_at else act.eaten(), act.eaten())
+    if is_bobbin and prop.dizzy_at() is some(tick) and tick <= stood_until {
+      found.push((tick, "The clerk was woken too early, and came unwound."))
+    }
+
     if prop.fell_at is some(tick) and tick <= act.eaten() {
       found.push((tick, "{rig.name_of(index)} gave way under more than {prop.kind.bears} yards."))
-    } else if prop.kind == :clerk and rig.route.has(index) {
-      if (prop.started_at else act.eaten()) >= act.eaten() {
-        found.push((act.eaten(), "The clerk slept through it."))
-      } else if prop.wakefulness(act.eaten()) == :dizzy {
-        found.push((act.eaten(), "The clerk was woken too early, and came unwound."))
-      }
+    } else if is_bobbin and (prop.started_at else act.eaten()) >= act.eaten() {
+      found.push((act.eaten(), "The clerk slept through it."))
     }
   }
 

@@ -50,9 +50,12 @@ pub fn Prop.gathers_after(self) -> Bool { @kind == :fan or (@kind == :lamp and @
 
 pub type Wakefulness = asleep | spinning | dizzy
 
+// Returns the first tick in which a clerk is dizzy, or none if he hasn't been woken.
+pub fn Prop.dizzy_at(self) -> Int? { (try @started_at) + spin_seconds * ticks_a_second + 1 }
+
 pub fn Prop.wakefulness(self, tick: Int) -> Wakefulness {
-  woken = @started_at else return :asleep
-  if tick <= woken + spin_seconds * ticks_a_second { :spinning } else { :dizzy }
+  dizzy_at = @dizzy_at() else return :asleep
+  if tick < dizzy_at { :spinning } else { :dizzy }
 }
 
 pub fn Prop.bear(edit self, load: Int) {
