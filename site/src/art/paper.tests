@@ -1,5 +1,5 @@
 import test_tabs { BrowserTab, becomes_true, css, wait }
-import ../audience { choose_day, open_page }
+import ../audience { choose_day, handle, open_page, toggle }
 import ../days { Day }
 import ../playbill { house_rig }
 import ../staging { played_out }
@@ -68,6 +68,17 @@ test "a price is printed in the middle of its yard" {
   for number in 0..9 {
     expect tab.attribute(words_on(number), "startOffset") == "72"
   }
+}
+
+test "the red price comes out with its paper, when the tape leaves the ticker leftward" {
+  tab = open_page()
+  toggle(tab, ["Hat stand 1", "Pulley"])
+  for _ in 0..50 { tab.press_in(handle("Pulley"), "left") }
+  tab.click("Start the ticker")
+  wait(1s)
+
+  // This yard is turned to keep it upright, so its path begins at the leading end.
+  expect tab.attribute(words_on(9), "startOffset") == "72"
 }
 
 expect path_data([geometry.point(1, 2), geometry.point(3.26, 4)]) == "M1 2L3.3 4"
