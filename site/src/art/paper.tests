@@ -81,4 +81,30 @@ test "the red price comes out with its paper, when the tape leaves the ticker le
   expect tab.attribute(words_on(9), "startOffset") == "72"
 }
 
+fn drawn_path(tab: BrowserTab, number: Int) -> List<Point> {
+  outline = tab.attribute(css("#yard-{number}"), "d") else panic("that yard has no shape")
+  outline.replace("M", "").split('L').list().map(spot => {
+    (x, y) = spot.cut(' ')
+    geometry.point(x.to_float() else panic("no x"), y?.to_float() else panic("no y"))
+  })
+}
+
+test "each price stays half a yard behind its leading end, whichever way the tape runs" {
+  set_time_limit(120s)
+  tab = open_page()
+  toggle(tab, ["Hat stand 1", "Pulley"])
+  for _ in 0..each(0, 43, 50) { tab.press_in(handle("Pulley"), "left") }
+  tab.click("Start the ticker")
+  for _ in 0..12 {
+    wait(400ms)
+    for number in 1..tab.count(css(".strip")) {
+      (path, ahead) = (drawn_path(tab, number), drawn_path(tab, number - 1))
+      offset = tab.attribute(words_on(number), "startOffset")?.to_float() else panic("no offset")
+      leads_from_start = path.first() == ahead.first() or path.first() == ahead.last()
+      behind = if leads_from_start { offset } else { path_length(path) - offset }
+      expect behind.is_near(72.0, 2.0)
+    }
+  }
+}
+
 expect path_data([geometry.point(1, 2), geometry.point(3.26, 4)]) == "M1 2L3.3 4"
