@@ -5,6 +5,8 @@ import ../quotes { quote_at }
 import ../ribbon { strips }
 import ../tape { yard }
 
+const half_yard = to_units(yard / 2)
+
 pub view Paper(act: Act) {
   live day = act.day()
   live yards = strips(act)
@@ -21,28 +23,27 @@ pub view Paper(act: Act) {
       <g class="fatal">
         <Yard
           number={red.number}
-          path={rightward(red.path)}
+          path={red.path}
           words={quote_at(@day, red.number).label()}
+          is_turned={runs_leftward(red.path)}
         />
       </g>
     }
   </g>
 }
 
-view Yard(number: Int, path: List<Point>, words: Text) {
-  live outline = path_data(path)
+view Yard(number: Int, path: List<Point>, words: Text, is_turned: Bool = false) {
+  live outline = path_data(if is_turned { path.reversed() } else { path })
 
   // This is measured from the leading end, since the rest may still be in the ticker.
-  live middle = (path_length(path) - to_units(yard / 2)).round()
+  live middle = if is_turned { half_yard } else { (path_length(path) - half_yard).round() }
 
   <path class="edge" d={@outline}/>
   <path class="strip" id="yard-{number}" d={@outline}/>
   <text dy="4"><textPath href="#yard-{number}" startOffset={@middle}>{words}</textPath></text>
 }
 
-fn rightward(path: [Point]) -> List<Point> {
-  if path[0].x > path[path.size - 1].x { path.reversed() } else { path }
-}
+fn runs_leftward(path: [Point]) -> Bool { path[0].x > path[path.size - 1].x }
 
 pub fn path_data(path: [Point]) -> Text {
   "M" + path.map(spot => "{spot.x.round_to(1)} {spot.y.round_to(1)}").join("L")
