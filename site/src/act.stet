@@ -1,7 +1,7 @@
 // One performance: a rig, a day's ticker, and the race between the news and the lunch.
 import ./broker { Broker }
 import ./contraption { Contraption }
-import ./days { Day, ticks_a_second }
+import ./days { Day, most_tape, most_ticks, ticks_a_second }
 import ./prop { sweep_ticks }
 import ./rig { Rig }
 import ./spans { longest_span }
@@ -133,6 +133,8 @@ fn wild_pace(day: Day) -> Int { day.burial() / burial_ticks }
 
 // After lunch the ticker runs wild. If he finished, the whole contraption comes down on him too.
 fn bury(edit machine: Contraption, day: Day, is_won: Bool) {
+  proved require machine.tick < most_ticks and machine.tape.printed() + yard <= most_tape
+
   if not is_won {
     machine.run(wild_pace(day))
   } else if machine.collapse < burial_ticks {

@@ -16,6 +16,7 @@ pub Book is Json
 // A saved rig is passed over unless it has just the furniture that the day provides.
 pub fn Book.rig_for(self, day: Day) -> Rig {
   claim result.kinds() == opening_rig(day).kinds()
+  claim if @rigs.get(day) is some(saved) and saved.kinds() == result.kinds() { result == saved }
 
   opening = opening_rig(day)
   if @rigs.get(day) is some(saved) and saved.kinds() == opening.kinds() { saved } else { opening }
@@ -36,6 +37,14 @@ pub fn Book.replace_rig(edit self, day: Day, seen: Rig, next: Rig) -> Bool {
 pub fn Book.record_win(edit self, day: Day, yards: Int) {
   claim @records.get(day) is some(record) and record >= yards
   claim every won, record in old @records { @records.get(won) is some(now) and now >= record }
+
+  // It awards nothing that wasn't won, and costs no rig.
+  claim every other: Day {
+    @records.get(other) == (old @records).get(other)
+      or (other == day and @records.get(day) == yards)
+  }
+
+  claim @rigs == old @rigs
 
   @records[day] = max(yards, @records.get(day) else yards)
 }

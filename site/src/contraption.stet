@@ -1,5 +1,6 @@
 // A rig in motion: how tape gathers in it, and what the weight of that tape does.
 import ./bulk { bulk, bulk_when_threaded, feeding_adds_no_bulk, joining_adds_no_bulk }
+import ./days { most_tape, most_ticks }
 import ./geometry { Point }
 import ./prop { Prop, fullest_coil, lamp_drop, lamp_trigger, patience, sweep_ticks }
 import ./rig { Rig, most_pieces, office_fills_up }
@@ -98,6 +99,8 @@ spec fn Contraption.is_slipping(self) -> Bool {
 // Runs for one tick, in which the ticker prints this much.
 pub fn Contraption.run(edit self, printed: Int) {
   require printed >= 0
+  proved require @tick < most_ticks and @tape.printed() + printed <= most_tape
+  claim never panics
   claim @tick == old @tick + 1 and @tape.printed() == old @tape.printed() + printed
   claim @tape.delivered() >= old @tape.delivered()
 
@@ -118,6 +121,8 @@ pub fn Contraption.run(edit self, printed: Int) {
 // Runs for one tick of the finale.
 pub fn Contraption.come_down(edit self, printed: Int) {
   require printed >= 0
+  proved require @tick < most_ticks and @tape.printed() + printed <= most_tape
+  claim never panics
   claim 0 <= @tape.printed() - old @tape.printed() - printed <= (most_pieces + 1) * longest_span
   claim @tape.delivered() >= old @tape.delivered()
   claim @tick == old @tick + 1 and @collapse == old @collapse + 1
@@ -142,6 +147,8 @@ pub fn Contraption.come_down(edit self, printed: Int) {
 // Each stretch keeps some of the tape that reaches it, and passes the rest on.
 fn Contraption.feed(edit self, printed: Int) {
   proved require printed >= 0
+  proved require @tick <= most_ticks and @tape.printed() + printed <= 2 * most_tape
+  claim never panics
   claim @tape.printed() == old @tape.printed() + printed
   claim @tape.delivered() >= old @tape.delivered()
 

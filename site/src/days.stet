@@ -5,6 +5,10 @@ import ./tape { inch, yard }
 // The act moves in ticks of a fixed length, whatever the screen's frame rate.
 pub const ticks_a_second = 60
 
+// No act comes near these limits, and within them no tick can overflow.
+pub const most_ticks = 1_000_000
+pub const most_tape = 1_000_000_000 * yard
+
 // `speed` is the ticker's, in inches a second, and `lunch` is in seconds. `morning` is how many
 // yards were printed before lunch, which is all that there is to thread with.
 pub table Day    | title: Str       | date: Int | speed: Int | lunch: Int | morning: Int {
@@ -22,6 +26,15 @@ pub Day is Json
 claim every earlier: Day {
   every later: Day {
     if earlier.date < later.date { earlier.speed < later.speed and earlier.lunch < later.lunch }
+  }
+}
+
+// That's so in the order that the days are played, and of the figures that an act runs on.
+claim every day: Day {
+  match day.next() {
+    some(next) =>
+      day.printed_in_a_tick() < next.printed_in_a_tick() and day.lunch_ticks() < next.lunch_ticks()
+    none => day == :black_tuesday
   }
 }
 

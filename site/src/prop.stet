@@ -1,5 +1,5 @@
 // A prop is a piece of furniture in the course of the act.
-import ./days { ticks_a_second }
+import ./days { most_ticks, ticks_a_second }
 import ./furniture { Kind, Piece, floor, is_in_room }
 import ./geometry { Point, point }
 import ./tape { yard }
@@ -80,7 +80,8 @@ const landings = [
 ]
 
 pub fn Prop.fly_at_broker(edit self, number: Int, ticks: Int) {
-  proved require number >= 0 and ticks >= 1
+  proved require number >= 0 and 1 <= ticks <= most_ticks
+  claim never panics
 
   if @fell_at is not none { return }
   landing = landings[number % landings.size] + point(-12, 24) * F64(number / landings.size % 3)

@@ -51,6 +51,10 @@ pub fn Rig.move(edit self, index: Int, x: Int, y: Int) {
   claim @kinds() == old @kinds() and @route == old @route
   claim every at, piece in @pieces { at == index or piece == old @pieces[at] }
 
+  spec wanted = (old @pieces)[index].moved_toward(x, y)
+  spec is_free = every at, other in old @pieces { at == index or are_apart(other, wanted) }
+  claim @pieces[index] == if is_free { wanted } else { old @pieces[index] }
+
   moved = @pieces[index].moved_toward(x, y)
   for at, other in @pieces {
     if at != index and not are_apart(other, moved) { return }
@@ -78,6 +82,7 @@ pub fn Rig.nudge(edit self, index: Int, right: Int, down: Int) {
 
 pub fn Rig.unthread(edit self, index: Int) {
   claim @pieces == old @pieces and not @route.has(index)
+  claim @route == (old @route).filter(stop => stop != index)
 
   if @route.find(index) is some(turn) { _ = @route.remove(turn) }
 }
@@ -88,6 +93,12 @@ pub fn Rig.thread(edit self, index: Int, turn: Int) {
   claim @pieces == old @pieces
   claim @route.has(index) == (@pieces[index].kind != :lever)
 
+  // The other pieces stay threaded, in the same order.
+  spec others = (old @route).filter(stop => stop != index)
+  claim if @route.has(index) and 0 <= turn <= others.size {
+    @route == others[..turn] + [index] + others[turn..]
+  }
+
   if @pieces[index].kind == :lever { return }
   @unthread(index)
   @route.insert(turn.clamp(0, @route.size), index)
@@ -97,6 +108,12 @@ pub fn Rig.thread(edit self, index: Int, turn: Int) {
 pub fn Rig.toggle(edit self, index: Int) {
   require 0 <= index < @pieces.size
   claim @pieces == old @pieces
+  claim @route
+    == if old @route.has(index) or @pieces[index].kind == :lever {
+      (old @route).filter(stop => stop != index)
+    } else {
+      old @route + [index]
+    }
 
   if @route.has(index) { @unthread(index) } else { @thread(index, @route.size) }
 }
