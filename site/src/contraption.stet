@@ -112,6 +112,11 @@ pub fn Contraption.run(edit self, printed: Int) {
   // The tape never comes off a piece that's bearing up.
   claim every index in old @route { @route.has(index) or @props[index].strain >= patience }
 
+  // Nor does such a piece fall, whether it's threaded or not.
+  claim every index, prop in @props {
+    prop.fell_at == (old @props)[index].fell_at or prop.strain >= patience
+  }
+
   @tick += 1
   @feed(printed)
   @work_devices()
@@ -206,6 +211,11 @@ fn Contraption.wanted_on(self, turn: Int) -> Int {
 }
 
 fn Contraption.work_devices(edit self) {
+  // No device eases a piece's strain, or knocks one over.
+  claim every index, prop in @props {
+    prop.strain == (old @props)[index].strain and prop.fell_at == (old @props)[index].fell_at
+  }
+
   for index in 0..@props.size {
     if @props[index].kind == :lever { @try_lever(index) }
   }
@@ -260,6 +270,12 @@ fn Contraption.weigh(edit self) {
     load = (old @hanging(turn) + old @hanging(turn + 1)) / 2
     before = (old @props)[index]
     @props[index].strain == if load > before.kind.bears * yard { before.strain + 1 } else { 0 }
+  }
+
+  // `run` rests on these two.
+  claim every index in @route { @props[index].strain < patience or @is_slipping() }
+  claim every index, prop in @props {
+    prop.fell_at == (old @props)[index].fell_at or prop.strain >= patience
   }
 
   for done, index in copy @route {
