@@ -43,6 +43,20 @@ test "a rig that's too long is drawn as far as the tape goes" {
   expect act.machine.tape.delivered() == 0
 }
 
+test "a rig of any length is drawn whole, even with hooks in corners and in line" (
+  day: Day,
+  drags: List<(u8, u8, u8)>,
+) {
+  // These are the walls, the spout, the ends of the free floor, its middle, and his hand.
+  columns = [0, 132, 210, 540, 870, 958, 1200]
+  var rig = house_rig(day)
+  for (piece, column, row) in drags {
+    rig.move(Int(piece) % rig.pieces.size, columns[Int(column) % columns.size], 3 * Int(row))
+  }
+
+  expect_one_whole_ribbon(Act(day, rig))
+}
+
 test "the red yard is drawn at his hand in the tick that stops him" {
   var act = Act(:monday, opening_rig(:monday))
   while act.verdict is none { act.step() }
@@ -127,6 +141,15 @@ test "win or lose, the paper ends up over his hat" {
 test "any rig buries his hat" (day: Day, changes: List<Meddling>, seed: u32) {
   set_time_limit(120s)
   for rig in players_rigs(day, changes, seed) { expect_buried(played_out(day, rig)) }
+}
+
+test "a heap that's up to twenty yards longer than the day's still tops his hat, inside the room" {
+  day = each(Day.all)
+  for extra in 0..=20 {
+    heap = coils.heap(day, day.news() + day.burial() + extra * yard)
+    expect heap.any(spot => (spot.x - 1060.0).abs() < 30.0 and spot.y < 250.0)
+    expect heap.all(spot => 0.0 <= spot.x <= room_width and 0.0 <= spot.y <= room_height)
+  }
 }
 
 test "tape is wound round a drum's axle, and below the clerk's raised hand" {

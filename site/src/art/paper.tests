@@ -1,3 +1,4 @@
+import codec
 import test_tabs { BrowserTab, becomes_true, css, wait }
 import ../audience { choose_day, handle, open_page, toggle }
 import ../days { Day }
@@ -105,6 +106,23 @@ test "each price stays half a yard behind its leading end, whichever way the tap
       expect behind.is_near(72.0, 2.0)
     }
   }
+}
+
+// A test can't ask the browser for a color, so this reads the style sheet that paints the stage.
+const styles: Str = embed "../../art.css"
+
+// Returns the red, green and blue of a rule's stroke.
+fn stroke_of(rule: Str) -> List<u8>? {
+  (_, hex) = rule.cut_text("stroke: #")
+  codec.from_hex((try hex).first_bytes(6))
+}
+
+test "the style sheet paints the ruinous yard red, and the others as paper" {
+  rules = styles.lines().filter(line => line.contains(".strip"))
+  expect rules.size == 2
+  expect rules[0].starts_with(".tape .strip \{") and rules[0].contains("stroke: var(--paper);")
+  expect rules[1].starts_with(".fatal .strip \{")
+  expect stroke_of(rules[1]) is some([red, green, blue]) and red >= 192 and max(green, blue) <= 64
 }
 
 expect path_data([geometry.point(1, 2), geometry.point(3.26, 4)]) == "M1 2L3.3 4"
