@@ -9,6 +9,16 @@ It's a web page of HTML and SVG, written in Stet. Stet's pages are experimental,
     stet prove          # proves the claims
     stet release        # writes the site to site/dist
 
+## Open questions
+
+SPEC.md doesn't settle these.
+
+- Should **Show me a way** and **Reset** keep the player's own rig for good? They replace it, and Undo brings it back only until the page is reloaded or another tab changes that rig. They could ask first, or save both.
+- Should a win with **Show me a way** earn a star, and should every day be open from the start? Both are so. Each day could instead wait for the player's own win on the one before.
+- Should "yards suspended" count tape that's wound up or on the floor? It does, so that the bill alone tells whether a day is won.
+- Should tape that drops from a fallen piece tip a lever on its way past? It tips one only if the loop that it lands in sags onto the pan.
+- Should one damaged rig cost the whole save? If the saved text breaks a rule, as after an edit by hand, every day starts afresh with no records. The other days could be read separately.
+
 ## How to play
 
 - **Click** a piece of furniture to thread it next, or **pull the tape** over its hook. Click again to unthread it. **Drag** a piece to move it, or a row of the running order to change its turn. With a keyboard, Tab to a piece and use the arrows and Enter.
@@ -16,14 +26,16 @@ It's a web page of HTML and SVG, written in Stet. Stet's pages are experimental,
 - **Start the ticker.** The red quotation is printed first. Loops gather along the dotted lines, and a piece that carries more than it bears gives way.
 - You win if he finishes his coffee first. That takes as many yards suspended as the ticker prints during lunch. "Suspended" counts all the tape between the ticker and his hand, including any that's wound on something or has slumped to the floor.
 
-The foot of the poster says what each piece does. Every day is open from the start. **Show me a way** sets up a rig that wins, and its win counts like any other. Rigs and records are kept in the browser. The prices are invented.
+The foot of the poster says what each piece does. Every day is open from the start. **Show me a way** sets up a rig that wins, and its win counts like any other. A loss names the first thing that went wrong. The prices are invented.
+
+Rigs and records are kept in the browser, and shared by its tabs. Each day has its own Undo. A tab that has slept through another's change to the day's rig drops its own next change, and shows the newer rig.
 
 ## The rules that it keeps
 
 | Rule | Proved | Only tested |
 |-|-|-|
 | The tape is one unbroken ribbon, and every printed inch is somewhere in the room | In the tape's account, each printed inch is in exactly one span, coil or heap (tape.stet, contraption.stet). None is unprinted, or comes back from his hand (act.stet). Every hook stays in the room (prop.stet). | On generated rigs, that the drawing is one joined ribbon inside the room, with each yard at its length to within half an inch, and that no span has to stretch. At the end of a win on each day, that the page draws just that ribbon. |
-| Prices arrive in order | No tape overtakes other tape (tape.stet). He reads the prices in the order printed, each when it reaches his hand, and none after the red one (broker.stet, act.stet), which is the day's only ruinous price (quotes.stet). | On each day, that every yard on the page shows its own price, and that only the ruinous one is marked red. |
+| Prices arrive in order | No tape overtakes other tape (tape.stet). He reads the prices in the order printed, each when it reaches his hand, and none after the red one (broker.stet, act.stet), which is the day's only ruinous price (quotes.stet). | On each day, that every yard on the page shows its own price, and that only the ruinous one is marked red. That art.css paints it red. |
 | A bad enough price stops him | He's stopped exactly when the red quotation reaches his hand. A day is won only at the end of lunch, with him not yet stopped and with the yards that the bill asks for, and is never lost with that many. A verdict never changes (act.stet). | That his fork stops. |
 | Loops gather weight | Until a win's finale, a piece of any kind gives way once it has carried more than it bears for long enough, unless tape is still dropping from another. No other piece does. Its two spans and its coil all stay in the air, as one span (contraption.stet). | What each kind bears, that "long enough" is 50 ticks, and how a fall is drawn. |
 | The act ends | With any rig, it's over within 10 seconds of the time allowed for lunch, plus 4 for each piece. No tick can hang or panic (act.stet, bulk.stet). | That generated rigs end within 10 seconds of the verdict, that the page goes on playing ticks, and that drawing them doesn't hang or panic. |
@@ -33,9 +45,11 @@ The foot of the poster says what each piece does. Every day is open from the sta
 | Each day has a faster ticker and a longer lunch | All of it (days.stet). | |
 | His expression never changes | Nothing, since no claim can say what a view draws. | That his face has no parameters and reads no state. In each second of a win and of a loss, that every feature keeps its outline, class, place and size, and that only hooks are drawn after it. |
 
-It's also proved that a rig keeps its pieces in bounds and their hooks apart, and threads none twice (rig.stet), and that a win never lowers a record (book.stet). A saved rig is checked against those rules at run time, as it's read.
+It's also proved that a rig keeps its pieces in bounds and their hooks apart, and threads none twice (rig.stet). A saved rig is checked against those rules at run time, as it's read. A move goes to the nearest spot that's allowed unless another piece is in the way there, and threading or unthreading one piece leaves the others in order (furniture.stet, rig.stet).
 
-The proofs stop at the rules' files, so the state and the views are only tested. So are how the tape sags, what each device does, and the gestures. Generated rigs start from the house's rig, from the office as it's found, and from furniture scattered at random. Tests check when each sound is cued, but nothing checks how it sounds, or what colors the style sheets give.
+Saving a rig replaces only the one that it's told the player saw, and recording a win never lowers a record or touches another day's (book.stet). That the page passes those the right values, and what Undo does, are only tested, on generated steps in two tabs.
+
+The proofs stop at the rules' files, so the state and the views are only tested. So are how the tape sags, what each device does, and the gestures. Generated rigs start from the house's rig, from the office as it's found, and from furniture scattered at random. Tests check when each sound is cued, but nothing checks how it sounds, or the other colors that the style sheets give. The red is read from the text of art.css, so a rule in another sheet could still override it.
 
 The compiler notes that `winnable_days` is slow to work out. That's the proof that each day can be won, and it takes about a second.
 

@@ -95,9 +95,9 @@ pub fn Rig.thread(edit self, index: Int, turn: Int) {
 
   // The other pieces stay threaded, in the same order.
   spec others = (old @route).filter(stop => stop != index)
-  claim if @route.has(index) and 0 <= turn <= others.size {
-    @route == others[..turn] + [index] + others[turn..]
-  }
+  spec place = max(min(turn, others.size), 0)
+  claim @route
+    == if @route.has(index) { others[..place] + [index] + others[place..] } else { others }
 
   if @pieces[index].kind == :lever { return }
   @unthread(index)
