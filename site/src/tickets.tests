@@ -104,6 +104,16 @@ test "the page can be played when nothing can be saved" {
   expect turns(tab) == ["1", "2", "3"]
 }
 
+test "changes and Undo go on working if the storage fills up after a save" {
+  tab = open_page()
+  toggle(tab, ["Pulley"])
+  tab.set_storage_full(true)
+  toggle(tab, ["Hat stand 2", "Hat stand 1"])
+  expect turns(tab) == ["", "1", "2"]
+  tab.click("Undo")
+  expect turns(tab) == ["1", "2", "3"]
+}
+
 type Deed = thread | move | show_a_way | reset | undo | turn_day
 type Seat = Int where 0 <= it <= 1
 type Deeds = List<(Seat, Deed)> where it.size <= 16
