@@ -9,16 +9,6 @@ It's a web page of HTML and SVG, written in Stet. Stet's pages are experimental,
     stet prove          # proves the claims
     stet release        # writes the site to site/dist
 
-## Open questions
-
-SPEC.md doesn't settle these.
-
-- Should **Show me a way** and **Reset** keep the player's own rig for good? They replace it, and Undo brings it back only until the page is reloaded or another tab changes that rig. They could ask first, or save both.
-- Should a win with **Show me a way** earn a star, and should every day be open from the start? Both are so. Each day could instead wait for the player's own win on the one before.
-- Should "yards suspended" count tape that's wound up or on the floor? It does, so that the bill alone tells whether a day is won.
-- Should tape that drops from a fallen piece tip a lever on its way past? It tips one only if the loop that it lands in sags onto the pan.
-- Should one damaged rig cost the whole save? If the saved text breaks a rule, as after an edit by hand, every day starts afresh with no records. The other days could be read separately.
-
 ## How to play
 
 - **Click** a piece of furniture to thread it next, or **pull the tape** over its hook. Click again to unthread it. **Drag** a piece to move it, or a row of the running order to change its turn. With a keyboard, Tab to a piece and use the arrows and Enter.
@@ -26,7 +16,11 @@ SPEC.md doesn't settle these.
 - **Start the ticker.** The red quotation is printed first. Loops gather along the dotted lines, and a piece that carries more than it bears gives way.
 - You win if he finishes his coffee first. That takes as many yards suspended as the ticker prints during lunch. "Suspended" counts all the tape between the ticker and his hand, including any that's wound on something or has slumped to the floor.
 
-The foot of the poster says what each piece does. Every day is open from the start. **Show me a way** sets up a rig that wins, and its win counts like any other. A loss names the first thing that went wrong. The prices are invented.
+The foot of the poster says what each piece does. Falling tape tips a lever only once it has landed on the pan. Every day is open from the start. A loss names the first thing that went wrong. The prices are invented.
+
+**Reset** sets up the day's opening rig, and **Show me a way** sets up the house's, which wins. A rig is your own unless it's exactly one of those two, in every place and turn. Any difference, however small, makes it yours, so the house's rig with one piece nudged counts as your own.
+
+A win earns a star and a record only if the act began with your own rig. After a win with the house's, the notice says so. Records that are already saved stay, however they were won.
 
 Rigs and records are kept in the browser, and shared by its tabs. Each day has its own Undo. A tab that has slept through another's change to the day's rig drops its own next change, and shows the newer rig.
 
