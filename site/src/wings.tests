@@ -77,3 +77,13 @@ test "the act plays to its end with the sound on" {
   wait(8s)
   expect tab.attribute("Sound", "aria-pressed") == "true" and tab.is_visible("Rig it again")
 }
+
+test "a player's own rig outlasts Show me a way or Reset, and a reload" {
+  tab = open_page()
+  toggle(tab, ["Hat stand 2"])
+  tab.click(each("Show me a way", "Reset"))
+  tab.reload()
+  expect tab.stored(:local, "uninformed-broker") is some(saved) and saved.contains(`"route":[0,2]`)
+  tab.click("My rig")
+  expect turns(tab) == ["1", "", "2"]
+}
