@@ -165,6 +165,30 @@ test "every change is kept, and can be undone until another tab changes that day
   }
 }
 
+fn rig_buttons(tab: BrowserTab) -> List<Text> {
+  tab.texts(css(".tools button:enabled:not([aria-pressed])")).filter(label => label != "Undo")
+}
+
+fn is_one_press_away(tab: BrowserTab, wanted: List<Text>) -> Bool {
+  for label in rig_buttons(tab) {
+    tab.click(label)
+    if picture(tab) == wanted { return true }
+    tab.press("ctrl+z")
+  }
+
+  false
+}
+
+test "whichever button replaces a rig, that rig is one press away after a reload" {
+  set_time_limit(120s)
+  tab = open_page()
+  for _ in 0..3 { alter(tab, each(Deed.move, :show_a_way, :reset)) }
+  had = picture(tab)
+  tab.click(each(rig_buttons(tab)))
+  tab.reload()
+  expect is_one_press_away(tab, had)
+}
+
 fn saved_book(tab: BrowserTab) -> Book {
   text = tab.stored(:local, "uninformed-broker") else panic("nothing was saved")
   json.try_decode<Book>(text) else panic("what was saved can't be read")
