@@ -51,7 +51,7 @@
   small { margin-left: auto }
 }
 
-.tools { display: flex; gap: 5px; margin-top: auto }
+.tools { display: flex; flex-wrap: wrap; gap: 5px; margin-top: auto }
 .tools button { flex: auto; padding-inline: 6px; font-size: 0.85rem }
 
 .fare li { margin: 0 0 2px; padding: 3px; background: #fdf5dc88; font-size: 1.05rem; font-style: italic }

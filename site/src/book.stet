@@ -1,36 +1,64 @@
 // What's remembered between visits.
 import json { Json }
+import ./day_rigs { DayRigs }
 import ./days { Day }
 import ./playbill { opening_rig }
 import ./rig { Rig }
 
-// `records` has the most whole yards that were suspended on each day that's been won.
+// `rigs` has those that are on stage. `records` has the most whole yards that were suspended on
+// each day that's been won.
 pub data Book {
   last_day: Day = :monday,
   rigs: Map<Day, Rig> = Map(),
+  put_aside: Map<Day, Rig> = Map(),
   records: Map<Day, Int> = Map(),
 }
 
 pub Book is Json
 
 // A saved rig is passed over unless it has just the furniture that the day provides.
-pub fn Book.rig_for(self, day: Day) -> Rig {
-  claim result.kinds() == opening_rig(day).kinds()
-  claim if @rigs.get(day) is some(saved) and saved.kinds() == result.kinds() { result == saved }
+fn saved_for(day: Day, rigs: Map<Day, Rig>) -> Rig? {
+  saved = try rigs.get(day)
+  if saved.kinds() == opening_rig(day).kinds() { saved } else { none }
+}
 
-  opening = opening_rig(day)
-  if @rigs.get(day) is some(saved) and saved.kinds() == opening.kinds() { saved } else { opening }
+pub fn Book.rigs_for(self, day: Day) -> DayRigs {
+  spec provided = opening_rig(day).kinds()
+  claim result.on_stage.kinds() == provided
+  claim if result.aside is some(aside) {
+    aside.kinds() == provided and @put_aside.get(day) == aside
+  }
+
+  claim if @rigs.get(day) is some(saved) and saved.kinds() == provided { result.on_stage == saved }
+  claim if @put_aside.get(day) is some(saved) and saved.kinds() == provided {
+    result.aside == saved
+  }
+
+  DayRigs {
+    on_stage: saved_for(day, @rigs) else opening_rig(day),
+    aside: saved_for(day, @put_aside),
+  }
 }
 
 // A tab that was asleep may have missed another's change, and mustn't write over what it never saw.
-pub fn Book.replace_rig(edit self, day: Day, seen: Rig, next: Rig) -> Bool {
-  claim result == (old @rig_for(day) == seen)
-  claim if result { @rigs.get(day) == next } else { identical(self, old self) }
+pub fn Book.replace_rigs(edit self, day: Day, seen: DayRigs, next: DayRigs) -> Bool {
+  claim result == (old @rigs_for(day) == seen)
+  claim if result {
+    @rigs.get(day) == next.on_stage and @put_aside.get(day) == next.aside
+  } else {
+    identical(self, old self)
+  }
+
   claim every other: Day { other == day or @rigs.get(other) == (old @rigs).get(other) }
+  claim every other: Day {
+    other == day or @put_aside.get(other) == (old @put_aside).get(other)
+  }
+
   claim @records == old @records
 
-  if @rig_for(day) != seen { return false }
-  @rigs[day] = next
+  if @rigs_for(day) != seen { return false }
+  @rigs[day] = next.on_stage
+  if next.aside is some(aside) { @put_aside[day] = aside } else { _ = @put_aside.swap_remove(day) }
   true
 }
 
@@ -44,7 +72,7 @@ pub fn Book.record_win(edit self, day: Day, yards: Int) {
       or (other == day and @records.get(day) == yards)
   }
 
-  claim @rigs == old @rigs
+  claim @rigs == old @rigs and @put_aside == old @put_aside
 
   @records[day] = max(yards, @records.get(day) else yards)
 }

@@ -1,5 +1,6 @@
 test "a rig that was saved with other furniture is passed over" {
   var book = Book {}
   book.rigs[:monday] = opening_rig(:friday)
-  expect book.rig_for(:monday) == opening_rig(:monday)
+  book.put_aside[:monday] = opening_rig(:friday)
+  expect book.rigs_for(:monday) == DayRigs { on_stage: opening_rig(:monday), aside: none }
 }

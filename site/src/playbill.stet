@@ -91,6 +91,10 @@ pub fn house_rig(day: Day) -> Rig {
   rig
 }
 
+pub fn is_players_own(day: Day, rig: Rig) -> Bool {
+  rig != opening_rig(day) and rig != house_rig(day)
+}
+
 // Every day can be won with the furniture and the tape provided. The compiler plays all seven to
 // work this constant out, so the page never does.
 const winnable_days =

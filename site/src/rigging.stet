@@ -1,15 +1,16 @@
-// The state of the rigging: the day's rig, the gesture that's changing it, and what Undo goes back
-// to.
+// The state of the rigging: the day's rigs, the gesture that's changing one, and what Undo goes
+// back to.
 import storage
 import extra/undo { History }
 import ./book { Book }
+import ./day_rigs { Choice, DayRigs }
 import ./days { Day }
 import ./geometry { Point }
 import ./grip { Grip }
 import ./rig { Rig }
 
-// This tab's changes to one day's rig, and the rig that they led to.
-data Trail { history: History<Rig>, end: Rig }
+// This tab's changes to one day's rigs, and what they led to.
+data Trail { history: History<DayRigs>, end: DayRigs }
 
 live book = storage.slot("uninformed-broker", Book {}, on.outside_change: catch_up())
 
@@ -17,10 +18,12 @@ pub var day = @book.value.last_day
 pub var gesture: Grip? = none
 var trails = Map<Day, Trail>()
 
-live settled = @book.value.rig_for(@day)
+live rigs = @book.value.rigs_for(@day)
+live settled = @rigs.on_stage
 pub live records = @book.value.records
 pub live rig = @gesture?.rig else @settled
 pub live is_too_long = @rig.length() > @day.news()
+pub live can_bring_back = @rigs.aside is some(aside) and aside != @settled
 pub live can_undo = @trails.get(@day) is some(trail) and trail.history.can_undo()
 
 pub fn turn_to(chosen: Day) {
@@ -33,7 +36,7 @@ pub fn turn_to(chosen: Day) {
 fn catch_up() {
   if @gesture is some(grip) and grip.before != @settled { let_go() }
   saved = @book.value
-  @trails.retain((rigged, trail) => trail.end == saved.rig_for(rigged))
+  @trails.retain((rigged, trail) => trail.end == saved.rigs_for(rigged))
 }
 
 pub fn record_win(yards: Int) {
@@ -41,36 +44,42 @@ pub fn record_win(yards: Int) {
   @book.change(it => it.record_win(today, yards))
 }
 
-pub fn set(next: Rig) {
+fn change(make_change: fn(edit DayRigs)) {
   let_go()
-  before = copy @settled
-  if next == before or not save(next) { return }
+
+  // A tab that was asleep may have missed a rig's being put aside. That needn't cost it this
+  // change, so long as the one on stage is as the player saw it.
+  seen = copy @settled
+  @book.read_again()
+  before = DayRigs { on_stage: seen, aside: @rigs.aside }
+
+  var next = before
+  make_change(edit next)
+  if next == before or not save(before, next) { return }
 
   edit trail = @trails.get_or_insert(@day, Trail { history: History.new(), end: next })
   trail.history.record(before)
   trail.end = next
 }
 
-// Returns false if another tab has changed the day's rig meanwhile.
-fn save(next: Rig) -> Bool {
-  (today, seen) = (@day, @settled)
-  @book.change(it => it.replace_rig(today, seen, next))
+// Returns false if another tab has changed the day's rigs meanwhile.
+fn save(seen: DayRigs, next: DayRigs) -> Bool {
+  today = @day
+  @book.change(it => it.replace_rigs(today, seen, next))
 }
 
-fn change(make_change: fn(edit Rig)) {
-  var next = copy @settled
-  make_change(edit next)
-  set(next)
-}
+pub fn bring_on(choice: Choice) { change(it => it.bring_on(@day, choice)) }
+pub fn toggle(index: Int) { change(it => it.on_stage.toggle(index)) }
+pub fn thread(index: Int, turn: Int) { change(it => it.on_stage.thread(index, turn)) }
 
-pub fn toggle(index: Int) { change(it => it.toggle(index)) }
-pub fn thread(index: Int, turn: Int) { change(it => it.thread(index, turn)) }
-pub fn nudge(index: Int, right: Int, down: Int) { change(it => it.nudge(index, right, down)) }
+pub fn nudge(index: Int, right: Int, down: Int) {
+  change(it => it.on_stage.nudge(index, right, down))
+}
 
 pub fn undo() {
   let_go()
   var trail = @trails.get(@day) else return
-  if trail.history.undo(edit trail.end) and save(trail.end) { @trails[@day] = trail }
+  if trail.history.undo(edit trail.end) and save(@rigs, trail.end) { @trails[@day] = trail }
 }
 
 pub fn press(spot: Point, reach: F64) { @gesture = Grip.press(@settled, spot, reach) }
@@ -82,7 +91,7 @@ pub fn drag_to(spot: Point) {
 pub fn release() {
   var grip = @gesture.take() else return
   grip.release()
-  set(grip.rig)
+  change(it => it.on_stage = grip.rig)
 }
 
 pub fn let_go() { @gesture = none }

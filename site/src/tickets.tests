@@ -114,12 +114,19 @@ test "changes and Undo go on working if the storage fills up after a save" {
   expect turns(tab) == ["1", "2", "3"]
 }
 
-type Deed = thread | move | show_a_way | reset | undo | turn_day
+type Deed = thread | move | show_a_way | reset | my_rig | undo | turn_day
 type Seat = Int where 0 <= it <= 1
 type Deeds = List<(Seat, Deed)> where it.size <= 16
 
+type Picture = List<Text>
+
 // Monday and Tuesday both have this piece, so its place and the hooks' numbers tell rigs apart.
-fn picture(tab: BrowserTab) -> List<Text> { turns(tab) + [place_of(tab, "Hat stand 2")] }
+fn picture(tab: BrowserTab) -> Picture { turns(tab) + [place_of(tab, "Hat stand 2")] }
+
+const houses: List<Picture> = [
+  ["1", "2", "3", "translate(810 310)"],
+  ["1", "2", "3", "4", "5", "translate(560 310)"],
+]
 
 fn alter(tab: BrowserTab, deed: Deed) {
   match deed {
@@ -127,6 +134,7 @@ fn alter(tab: BrowserTab, deed: Deed) {
     :move => tab.press_in(handle("Hat stand 2"), "left")
     :show_a_way => tab.click("Show me a way")
     :reset => tab.click("Reset")
+    :my_rig => if tab.is_enabled("My rig") { tab.click("My rig") }
     :undo => tab.press("ctrl+z")
     :turn_day => choose_day(tab, if turns(tab).size == 3 { 22 } else { 21 })
   }
@@ -141,8 +149,11 @@ test "every change is kept, and can be undone until another tab changes that day
   alter(pages[1], :turn_day)
   rigs[1] = picture(pages[1])
 
-  // Each step has the seat that took it, its day, and the rig that it replaced.
-  var steps = List<(Int, Int, List<Text>)>()
+  openings = copy rigs
+  var asides: List<Picture?> = [none, none]
+
+  // Each step has the seat that took it, its day, and the two rigs that it found there.
+  var steps = List<(Int, Int, Picture, Picture?)>()
   for (seat, deed) in deeds {
     day = days[seat]
     alter(pages[seat], deed)
@@ -150,17 +161,32 @@ test "every change is kept, and can be undone until another tab changes that day
       days[seat] = 1 - day
     } else if deed == :undo {
       if steps.find_last_where(step => step.0 == seat and step.1 == day) is some(at) {
-        rigs[day] = steps.remove(at).2
+        step = steps.remove(at)
+        rigs[day] = step.2
+        asides[day] = step.3
       }
-    } else if picture(pages[seat]) != rigs[day] {
-      steps.retain(step => step.0 == seat or step.1 != day)
-      steps.push((seat, day, rigs[day]))
-      rigs[day] = picture(pages[seat])
+    } else {
+      next = match deed {
+        :show_a_way => houses[day]
+        :reset => openings[day]
+        :my_rig => asides[day] else rigs[day]
+        else => picture(pages[seat])
+      }
+
+      if next != rigs[day] {
+        steps.retain(step => step.0 == seat or step.1 != day)
+        steps.push((seat, day, rigs[day], asides[day]))
+        is_own = rigs[day] != openings[day] and rigs[day] != houses[day]
+        if is_own and deed is :show_a_way | :reset | :my_rig { asides[day] = rigs[day] }
+        rigs[day] = next
+      }
     }
 
     for at, tab in pages {
-      expect picture(tab) == rigs[days[at]]
-      expect tab.is_enabled("Undo") == steps.any(step => step.0 == at and step.1 == days[at])
+      shown = days[at]
+      expect picture(tab) == rigs[shown]
+      expect tab.is_enabled("Undo") == steps.any(step => step.0 == at and step.1 == shown)
+      expect tab.is_enabled("My rig") == (asides[shown] is some(aside) and aside != rigs[shown])
     }
   }
 }
@@ -169,7 +195,7 @@ fn rig_buttons(tab: BrowserTab) -> List<Text> {
   tab.texts(css(".tools button:enabled:not([aria-pressed])")).filter(label => label != "Undo")
 }
 
-fn is_one_press_away(tab: BrowserTab, wanted: List<Text>) -> Bool {
+fn is_one_press_away(tab: BrowserTab, wanted: Picture) -> Bool {
   for label in rig_buttons(tab) {
     tab.click(label)
     if picture(tab) == wanted { return true }
@@ -196,17 +222,19 @@ fn saved_book(tab: BrowserTab) -> Book {
 
 test "whatever a tab does first on waking, the rigs and records that it missed are kept" {
   tab = open_page()
+  for deed in [Deed.thread, :reset] { alter(tab, deed) }
   toggle(tab, ["Pulley"])
 
   // This browser only writes the book that the first one misses.
   elsewhere = test_tabs.open_tab("/", browser: "elsewhere")
-  for deed in [Deed.move, :turn_day, :show_a_way] { alter(elsewhere, deed) }
+  for deed in [Deed.move, :reset, :thread, :turn_day, :move, :show_a_way] { alter(elsewhere, deed) }
   var missed = saved_book(elsewhere)
   missed.record_win(:tuesday, 21)
   tab.store(:local, "uninformed-broker", json.encode(missed), is_heard: false)
 
   alter(tab, each(Deed.all))
   expect saved_book(tab).rigs == missed.rigs and saved_book(tab).records == missed.records
+  expect saved_book(tab).put_aside == missed.put_aside
 
   // It has caught up, and has no steps of its own left to take back.
   for page in [tab, elsewhere] { choose_day(page, 21) }
@@ -224,4 +252,41 @@ test "a tab that has missed only another day's news takes a change, and keeps it
   expect turns(tab) == ["1", "2", "3"] and tab.texts(css(".record")) == ["★ 21 yd"]
   for _ in 0..2 { tab.click("Undo") }
   expect turns(tab) == ["1", "", ""]
+}
+
+test "a tab that has missed only a rig's being put aside takes a change, and can't undo that rig" {
+  tab = open_page()
+  toggle(tab, ["Pulley", "Pulley"])
+  elsewhere = test_tabs.open_tab("/", browser: "elsewhere")
+  for deed in [Deed.move, :reset] { alter(elsewhere, deed) }
+  tab.store(:local, "uninformed-broker", json.encode(saved_book(elsewhere)), is_heard: false)
+
+  if each(true, false) {
+    toggle(tab, ["Hat stand 2"])
+    expect turns(tab) == ["1", "", "2"]
+  }
+
+  for _ in 0..3 { alter(tab, :undo) }
+  expect turns(tab) == ["1", "", ""]
+  tab.click("My rig")
+  expect place_of(tab, "Hat stand 2") == "translate(760 310)"
+}
+
+test "My rig works when nothing can be saved" {
+  tab = open_page()
+  toggle(tab, ["Pulley"])
+  tab.set_storage_full(true)
+  for label in ["Show me a way", "Reset", "My rig"] { tab.click(label) }
+  expect turns(tab) == ["1", "2", ""]
+}
+
+test "a save from before rigs were put aside still opens" {
+  saved = `{"last_day":"monday","rigs":[["monday",{"pieces":[{"kind":"hat_stand","x":300,"y":310},`
+    + `{"kind":"pulley","x":560,"y":80},{"kind":"hat_stand","x":810,"y":310}],"route":[0,1,2]}]],`
+    + `"records":[["monday",12]]}`
+  tab = open_page()
+  tab.store(:local, "uninformed-broker", saved)
+  tab.reload()
+  expect picture(tab) == houses[0] and tab.is_disabled("My rig")
+  expect tab.texts(css(".record")) == ["★ 12 yd"]
 }

@@ -4,7 +4,6 @@ import ./band
 import ./days { ticks_a_second }
 import ./lunch { Course, course_at }
 import ./patter
-import ./playbill { house_rig, opening_rig }
 import ./rigging
 import ./show
 import ./tape { yard }
@@ -94,8 +93,11 @@ view RunningOrder() {
 view Tools() {
   <div class="tools">
     <button disabled={not rigging.can_undo} on.click={rigging.undo()}>"Undo"</button>
-    <button on.click={rigging.set(opening_rig(rigging.day))}>"Reset"</button>
-    <button on.click={rigging.set(house_rig(rigging.day))}>"Show me a way"</button>
+    <button on.click={rigging.bring_on(:opening)}>"Reset"</button>
+    <button on.click={rigging.bring_on(:house)}>"Show me a way"</button>
+    <button disabled={not rigging.can_bring_back} on.click={rigging.bring_on(:own)}>
+      "My rig"
+    </button>
   </div>
 }
 

@@ -1,5 +1,5 @@
-import test_tabs { css, wait }
-import ./audience { choose_day, open_page, toggle, turns }
+import test_tabs { BrowserTab, css, wait }
+import ./audience { choose_day, open_page, place_of, toggle, turns }
 
 with test_tabs
 
@@ -86,4 +86,39 @@ test "a player's own rig outlasts Show me a way or Reset, and a reload" {
   expect tab.stored(:local, "uninformed-broker") is some(saved) and saved.contains(`"route":[0,2]`)
   tab.click("My rig")
   expect turns(tab) == ["1", "", "2"]
+}
+
+fn running_order(tab: BrowserTab) -> List<Text> { tab.texts(css(".stop span")) }
+
+test "My rig brings back the day's own rig, which the house's and the opening one never displace" {
+  tab = open_page()
+  expect tab.is_disabled("My rig")
+  toggle(tab, ["Hat stand 2"])
+  for label in ["Show me a way", "Reset"] { tab.click(label) }
+  tab.reload()
+  choose_day(tab, 22)
+  expect tab.is_disabled("My rig")
+
+  choose_day(tab, 21)
+  tab.click("My rig")
+  expect running_order(tab) == ["Hat stand 1", "Hat stand 2"] and tab.is_disabled("My rig")
+  expect ["Hat stand 1", "Pulley", "Hat stand 2"].map(name => place_of(tab, name))
+    == ["translate(340 310)", "translate(560 110)", "translate(770 310)"]
+}
+
+test "My rig swaps two of the player's rigs, and Undo takes back both halves of the swap" {
+  tab = open_page()
+  toggle(tab, ["Hat stand 2"])
+  tab.click("Reset")
+  toggle(tab, ["Pulley"])
+  for (label, second) in [
+    ("My rig", "Hat stand 2"), ("My rig", "Pulley"), ("Undo", "Hat stand 2"),
+  ] {
+    tab.click(label)
+    expect running_order(tab) == ["Hat stand 1", second]
+  }
+
+  tab.reload()
+  tab.click("My rig")
+  expect running_order(tab) == ["Hat stand 1", "Pulley"]
 }
