@@ -97,6 +97,40 @@ test "a saved rig that couldn't have been built is ignored" {
   expect turns(tab) == ["1", "", ""]
 }
 
+test "Tuesday's damaged rig costs neither Monday's rig nor its star" {
+  tab = open_page()
+  toggle(tab, ["Pulley", "Hat stand 2"])
+  tab.click("Start the ticker")
+  wait(17s)
+  choose_day(tab, 22)
+  toggle(tab, ["Ceiling fan"])
+  saved = tab.stored(:local, "uninformed-broker") else panic("nothing was saved")
+  tab.store(:local, "uninformed-broker", saved.replace(`"route":[1]`, `"route":[1,1]`))
+
+  // The second time round, the damaged save has been written over.
+  for piece in ["Drum", "Pulley"] {
+    tab.reload()
+    choose_day(tab, 22)
+    expect turns(tab) == ["", "", "", "", ""]
+    choose_day(tab, 21)
+    expect turns(tab) == ["1", "2", "3"] and tab.texts(css(".record")) == ["★ 12 yd"]
+    choose_day(tab, 23)
+    toggle(tab, [piece])
+  }
+
+  expect turns(tab) == ["", "", "1", "", "2"]
+}
+
+test "a save that can't be read at all starts afresh" {
+  tab = open_page()
+  tab.store(:local, "uninformed-broker", each("", "[]", `{"records":[["monday",12]],"rigs":[[`))
+  tab.reload()
+  expect turns(tab) == ["1", "", ""] and tab.count(css(".record")) == 0
+  toggle(tab, ["Pulley"])
+  tab.reload()
+  expect turns(tab) == ["1", "2", ""]
+}
+
 test "the page can be played when nothing can be saved" {
   tab = open_page()
   tab.set_storage_full(true)
