@@ -26,6 +26,8 @@ A win earns a star and a record only if the act began with your own rig. After a
 
 Rigs and records are kept in the browser, and shared by its tabs. Each day has its own Undo. A tab that has slept through another's change to the day's rig drops its own next change, and shows the newer rig.
 
+A saved rig that breaks a rule costs only itself. If it was on stage, its day has the opening rig again, and if it was put aside, nothing is. All the other rigs and every record stay. A save that can't be read at all starts afresh.
+
 ## The rules that it keeps
 
 | Rule | Proved | Only tested |

@@ -1,5 +1,5 @@
 // What's remembered between visits.
-import json { Json }
+import json { Json, RawJson }
 import ./day_rigs { DayRigs }
 import ./days { Day }
 import ./playbill { opening_rig }
@@ -15,6 +15,41 @@ pub data Book {
 }
 
 pub Book is Json
+
+pub fn read_book(text: Str) -> Book? { json.try_decode<Book>(text) else salvaged(text) }
+
+// A saved book whose rigs are still to be read. Each entry has a day and its rig.
+data Unchecked is Json {
+  last_day: Day = :monday,
+  rigs: List<RawJson> = [],
+  put_aside: List<RawJson> = [],
+  records: Map<Day, Int> = Map(),
+}
+
+// Reads each rig by itself, so that a damaged one costs nothing else.
+fn salvaged(text: Str) -> Book? {
+  claim match json.try_decode<Unchecked>(text) {
+    some(saved) => result is some(book) and book.records == saved.records
+    none => result is none
+  }
+
+  saved = try json.try_decode<Unchecked>(text)
+  Book {
+    last_day: saved.last_day,
+    rigs: sound_rigs(saved.rigs),
+    put_aside: sound_rigs(saved.put_aside),
+    records: saved.records,
+  }
+}
+
+fn sound_rigs(entries: [RawJson]) -> Map<Day, Rig> {
+  var rigs = Map<Day, Rig>()
+  for entry in entries {
+    if json.try_decode<(Day, Rig)>(entry.text()) is some((day, rig)) { rigs[day] = rig }
+  }
+
+  rigs
+}
 
 // A saved rig is passed over unless it has just the furniture that the day provides.
 fn saved_for(day: Day, rigs: Map<Day, Rig>) -> Rig? {

@@ -2,7 +2,7 @@
 // back to.
 import storage
 import extra/undo { History }
-import ./book { Book }
+import ./book { Book, read_book }
 import ./day_rigs { Choice, DayRigs }
 import ./days { Day }
 import ./geometry { Point }
@@ -12,7 +12,8 @@ import ./rig { Rig }
 // This tab's changes to one day's rigs, and what they led to.
 data Trail { history: History<DayRigs>, end: DayRigs }
 
-live book = storage.slot("uninformed-broker", Book {}, on.outside_change: catch_up())
+live book =
+  storage.slot("uninformed-broker", Book {}, from_text: read_book, on.outside_change: catch_up())
 
 pub var day = @book.value.last_day
 pub var gesture: Grip? = none

@@ -3,6 +3,8 @@ import test_tabs { css }
 import ./audience { choose_day, open_page }
 import ./playbill { house_rig }
 
+with test_tabs
+
 // Each of these spoils any day's rig, by replacing a part of its JSON.
 table Damage     | part: Str    | spoiled: Str {
   threaded_twice | `"route":[`  | `"route":[0,0,`
@@ -23,11 +25,10 @@ fn own_rig(day: Day, is_aside: Bool) -> Rig {
   own
 }
 
+// Each has a day, whether it's to the rig that's put aside, and the damage done.
 type Blows = List<(Day, Bool, Damage)> where it.size <= 4
 
-test "whichever saved rigs are damaged, and however, only they are lost" (blows: Blows)
-    with test_tabs {
-  set_time_limit(120s)
+fn expect_only_these_lost(blows: Blows) {
   var full = Book { last_day: :tuesday }
   for rigged in Day.all {
     full.rigs[rigged] = own_rig(rigged, false)
@@ -53,4 +54,13 @@ test "whichever saved rigs are damaged, and however, only they are lost" (blows:
   resaved = json.decode<Book>(tab.stored(:local, "uninformed-broker") else "")
   expect resaved.records == full.records
   for rigged in Day.all { expect resaved.rigs_for(rigged) == left.rigs_for(rigged) }
+}
+
+test "whichever saved rigs are damaged, and however, only they are lost" (blows: Blows) {
+  set_time_limit(120s)
+  expect_only_these_lost(blows)
+}
+
+test "a rig with a number that's too large to read costs only itself" {
+  expect_only_these_lost([(:tuesday, false, :too_large)])
 }
