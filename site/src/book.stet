@@ -2,7 +2,7 @@
 import json { Json, RawJson }
 import ./day_rigs { DayRigs }
 import ./days { Day }
-import ./playbill { opening_rig }
+import ./playbill { house_rig, is_players_own, opening_rig }
 import ./rig { Rig }
 
 // `rigs` has those that are on stage. `records` has the most whole yards that were suspended on
@@ -97,8 +97,14 @@ pub fn Book.replace_rigs(edit self, day: Day, seen: DayRigs, next: DayRigs) -> B
   true
 }
 
-pub fn Book.record_win(edit self, day: Day, yards: Int) {
-  claim @records.get(day) is some(record) and record >= yards
+// Only a win with the player's own rig counts.
+pub fn Book.record_win(edit self, day: Day, rig: Rig, yards: Int) {
+  claim if rig == house_rig(day) or rig == opening_rig(day) {
+    identical(self, old self)
+  } else {
+    @records.get(day) is some(record) and record >= yards
+  }
+
   claim every won, record in old @records { @records.get(won) is some(now) and now >= record }
 
   // It awards nothing that wasn't won, and costs no rig.
@@ -109,5 +115,5 @@ pub fn Book.record_win(edit self, day: Day, yards: Int) {
 
   claim @rigs == old @rigs and @put_aside == old @put_aside
 
-  @records[day] = max(yards, @records.get(day) else yards)
+  if is_players_own(day, rig) { @records[day] = max(yards, @records.get(day) else yards) }
 }

@@ -4,3 +4,10 @@ test "a rig that was saved with other furniture is passed over" {
   book.put_aside[:monday] = opening_rig(:friday)
   expect book.rigs_for(:monday) == DayRigs { on_stage: opening_rig(:monday), aside: none }
 }
+
+test "the house's rig neither betters a record nor takes it away" {
+  var book = Book {}
+  book.records[:monday] = 12
+  book.record_win(:monday, house_rig(:monday), 13)
+  expect book.records.get(:monday) == 12
+}

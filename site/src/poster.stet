@@ -3,6 +3,7 @@ import ./act { Verdict }
 import ./art/lettering { Lettering }
 import ./days { Day }
 import ./patter
+import ./playbill { house_rig }
 import ./rigging
 import ./show
 import ./tape { yard }
@@ -35,6 +36,7 @@ pub view Notice(verdict: Verdict) {
       <Lettering words={if verdict.is_won { "Uninformed" } else { "Informed" }}/>
     </h2>
     <p>{patter.report(rigging.day, verdict)}</p>
+    if show.act.rig == house_rig(rigging.day) { <p>"The management's rig earns no star."</p> }
     if not verdict.is_won {
       // The first mishap tends to cause the rest.
       if patter.mishaps(show.act).first() is some(mishap) { <p>{mishap}</p> }

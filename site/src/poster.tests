@@ -1,5 +1,5 @@
 import test_tabs { css, wait }
-import ./audience { choose_day, open_page, toggle, turns }
+import ./audience { choose_day, handle, open_page, toggle, turns }
 
 with test_tabs
 
@@ -35,4 +35,31 @@ test "a win keeps its billing after everything has come down, and leads to the n
   expect tab.texts(css(".billing strong")) == ["12 yards suspended"]
   tab.click("On to Tuesday")
   expect turns(tab).size == 5 and tab.is_visible("Start the ticker")
+}
+
+const finished = "He finished his coffee. NY.CENTRAL 43 arrived afterward, with the furniture."
+
+test "the house's rig earns no star, even if another tab alters it during lunch" {
+  (tab, other) = (open_page(), open_page())
+  for label in ["Show me a way", "Start the ticker"] { tab.click(label) }
+  wait(2s)
+  if each(false, true) { other.press_in(handle("Pulley"), "down") }
+  wait(19s)
+  expect tab.texts(css(".notice h2")) == ["Uninformed"]
+  expect tab.texts(css(".billing strong")) == ["12 yards suspended"]
+  expect tab.texts(css(".notice p")) == [finished, "The management's rig earns no star."]
+  expect tab.is_visible("On to Tuesday") and tab.count(css(".record")) == 0
+}
+
+test "one nudge to the house's rig earns the star, even if another tab undoes it during lunch" {
+  (tab, other) = (open_page(), open_page())
+  tab.click("Show me a way")
+  tab.press_in(handle("Pulley"), "down")
+  tab.click("Start the ticker")
+  wait(2s)
+  if each(false, true) { other.click("Show me a way") }
+  wait(19s)
+  expect tab.texts(css(".notice h2")) == ["Uninformed"]
+    and tab.texts(css(".notice p")) == [finished]
+  expect tab.texts(css(".record")) == ["★ 12 yd"]
 }

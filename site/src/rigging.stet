@@ -40,9 +40,9 @@ fn catch_up() {
   @trails.retain((rigged, trail) => trail.end == saved.rigs_for(rigged))
 }
 
-pub fn record_win(yards: Int) {
+pub fn record_win(played: Rig, yards: Int) {
   today = @day
-  @book.change(it => it.record_win(today, yards))
+  @book.change(it => it.record_win(today, played, yards))
 }
 
 fn change(make_change: fn(edit DayRigs)) {

@@ -60,7 +60,7 @@ fn play(ticks: Int) {
 
   for cue in cues_between(before, after) { band.play(cue) }
   if before.verdict is none and after.verdict is some(verdict) and verdict.is_won {
-    rigging.record_win(verdict.suspended / yard)
+    rigging.record_win(after.rig, verdict.suspended / yard)
   }
 
   @performance = after

@@ -68,7 +68,7 @@ test "a tab that slept through another's change doesn't put the old rig back" {
 
 test "a win goes to the day that was played, whichever another tab is showing" {
   (one, other) = (open_page(), open_page())
-  one.click("Show me a way")
+  toggle(one, ["Pulley", "Hat stand 2"])
   one.click("Start the ticker")
   choose_day(other, 22)
   wait(17s)
@@ -263,7 +263,7 @@ test "whatever a tab does first on waking, the rigs and records that it missed a
   elsewhere = test_tabs.open_tab("/", browser: "elsewhere")
   for deed in [Deed.move, :reset, :thread, :turn_day, :move, :show_a_way] { alter(elsewhere, deed) }
   var missed = saved_book(elsewhere)
-  missed.record_win(:tuesday, 21)
+  missed.records[:tuesday] = 21
   tab.store(:local, "uninformed-broker", json.encode(missed), is_heard: false)
 
   alter(tab, each(Deed.all))
@@ -279,7 +279,7 @@ test "a tab that has missed only another day's news takes a change, and keeps it
   tab = open_page()
   toggle(tab, ["Pulley"])
   var missed = saved_book(tab)
-  missed.record_win(:tuesday, 21)
+  missed.records[:tuesday] = 21
   tab.store(:local, "uninformed-broker", json.encode(missed), is_heard: false)
 
   toggle(tab, ["Hat stand 2"])

@@ -59,7 +59,7 @@ test "the panel follows his lunch and his reading, and both stop when he does" {
   expect tab.attribute(css(".fare [aria-current=true] .fill"), "style") == "width: 40%;"
 }
 
-test "the way that's shown wins the day" {
+test "the way that's shown wins the day, but no star" {
   set_time_limit(120s)
   tab = open_page()
   choose_day(tab, each(21, 22, 23, 24, 25, 28, 29))
@@ -68,6 +68,7 @@ test "the way that's shown wins the day" {
   tab.click("Hurry")
   wait(13s)
   expect tab.texts(css(".notice h2")) == ["Uninformed"]
+  expect tab.is_visible("The management's rig earns no star.") and tab.count(css(".record")) == 0
 }
 
 test "the act plays to its end with the sound on" {
