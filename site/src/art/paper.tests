@@ -108,6 +108,19 @@ test "each price stays half a yard behind its leading end, whichever way the tap
   }
 }
 
+test "the prices between Black Tuesday's clerk and first drum are upright" {
+  tab = open_page()
+  choose_day(tab, 29)
+  tab.click("Show me a way")
+
+  // Words follow their path, so they're upright if that's drawn from left to right.
+  for number in 18..=21 {
+    path = drawn_path(tab, number)
+    expect 70.0 < path[0].x < path[path.size - 1].x < 650.0
+    expect tab.attribute(words_on(number), "startOffset") == "72"
+  }
+}
+
 // A test can't ask the browser for a color, so this reads the style sheet that paints the stage.
 const styles: Str = embed "../../art.css"
 
