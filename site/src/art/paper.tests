@@ -90,6 +90,16 @@ fn drawn_path(tab: BrowserTab, number: Int) -> List<Point> {
   })
 }
 
+fn expect_prices_centered(tab: BrowserTab) {
+  for number in 1..tab.count(css(".strip")) {
+    (path, ahead) = (drawn_path(tab, number), drawn_path(tab, number - 1))
+    offset = tab.attribute(words_on(number), "startOffset")?.to_float() else panic("no offset")
+    leads_from_start = path.first() == ahead.first() or path.first() == ahead.last()
+    behind = if leads_from_start { offset } else { path_length(path) - offset }
+    expect behind.is_near(72.0, 2.0)
+  }
+}
+
 test "each price stays half a yard behind its leading end, whichever way the tape runs" {
   set_time_limit(120s)
   tab = open_page()
@@ -98,13 +108,7 @@ test "each price stays half a yard behind its leading end, whichever way the tap
   tab.click("Start the ticker")
   for _ in 0..12 {
     wait(400ms)
-    for number in 1..tab.count(css(".strip")) {
-      (path, ahead) = (drawn_path(tab, number), drawn_path(tab, number - 1))
-      offset = tab.attribute(words_on(number), "startOffset")?.to_float() else panic("no offset")
-      leads_from_start = path.first() == ahead.first() or path.first() == ahead.last()
-      behind = if leads_from_start { offset } else { path_length(path) - offset }
-      expect behind.is_near(72.0, 2.0)
-    }
+    expect_prices_centered(tab)
   }
 }
 
@@ -118,6 +122,23 @@ test "the prices between Black Tuesday's clerk and first drum are upright" {
     path = drawn_path(tab, number)
     expect 70.0 < path[0].x < path[path.size - 1].x < 650.0
     expect tab.attribute(words_on(number), "startOffset") == "72"
+  }
+}
+
+test "as each day's tape runs, no price is upside down, or leaves the middle of its yard" {
+  set_time_limit(120s)
+  tab = open_page()
+  choose_day(tab, each(Day.all).date)
+  for label in ["Show me a way", "Start the ticker"] { tab.click(label) }
+  for _ in 0..4 {
+    wait(3800ms)
+    expect_prices_centered(tab)
+
+    // A yard that doubles back, round a hook or in a coil, can't be upright all along.
+    for number in 0..tab.count(css(".strip")) {
+      across = drawn_path(tab, number).map(spot => spot.x)
+      expect across == across.sorted() or across != across.sorted().reversed()
+    }
   }
 }
 
