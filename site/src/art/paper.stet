@@ -18,25 +18,22 @@ pub view Paper(act: Act) {
       }
     }
 
-    // The red yard is kept on top and the right way up, so that it can always be followed.
+    // The red yard is kept on top, so that it can always be followed.
     if @yards.get(@day.morning) is some(red) {
       <g class="fatal">
-        <Yard
-          number={red.number}
-          path={red.path}
-          words={quote_at(@day, red.number).label()}
-          is_turned={runs_leftward(red.path)}
-        />
+        <Yard number={red.number} path={red.path} words={quote_at(@day, red.number).label()}/>
       </g>
     }
   </g>
 }
 
-view Yard(number: Int, path: List<Point>, words: Text, is_turned: Bool = false) {
-  live outline = path_data(if is_turned { path.reversed() } else { path })
+view Yard(number: Int, path: List<Point>, words: Text) {
+  // Words follow their path, so a yard that runs leftward is drawn backward to keep them upright.
+  live is_turned = runs_leftward(path)
+  live outline = path_data(if @is_turned { path.reversed() } else { path })
 
   // This is measured from the leading end, since the rest may still be in the ticker.
-  live middle = if is_turned { half_yard } else { (path_length(path) - half_yard).round() }
+  live middle = if @is_turned { half_yard } else { (path_length(path) - half_yard).round() }
 
   <path class="edge" d={@outline}/>
   <path class="strip" id="yard-{number}" d={@outline}/>

@@ -56,7 +56,7 @@ test "each yard is drawn where it is, with its own price, and only the ruinous o
   expect tab.texts(css(".reading .ruinous")) == [words]
 
   for strip in expected {
-    is_turned = strip.number == red and strip.path[0].x > strip.path[strip.path.size - 1].x
+    is_turned = strip.path[0].x > strip.path[strip.path.size - 1].x
     path = if is_turned { strip.path.reversed() } else { strip.path }
     expect tab.attribute(css("#yard-{strip.number}"), "d") == path_data(path)
   }
