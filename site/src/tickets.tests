@@ -30,6 +30,17 @@ test "a win is marked on its ticket, and a loss isn't" {
   expect tab.texts(css(".tickets small"))[..2] == ["★ 12 yd", "Tuesday"]
 }
 
+test "a ticket with a record still has its day's name" {
+  tab = open_page()
+  tab.resize(1440, 900)
+  tab.click("Show me a way")
+  tab.press_in(handle("Pulley"), "down")
+  tab.click("Start the ticker")
+  wait(17s)
+  expect tab.texts(css(".tickets [aria-selected=true] :is(b, small)"))
+    == ["Oct. 21", "Monday", "★ 12 yd"]
+}
+
 test "going to another day stops the act, and wins nothing" {
   tab = open_page()
   toggle(tab, ["Pulley", "Hat stand 2"])
