@@ -1,6 +1,6 @@
 import json
 import test_tabs { BrowserTab, css, wait }
-import ./audience { choose_day, handle, open_page, place_of, toggle, turns }
+import ./audience { choose_day, handle, open_page, place_of, toggle, turns, windows }
 import ./book { Book }
 
 with test_tabs
@@ -39,6 +39,24 @@ test "a ticket with a record still has its day's name" {
   wait(17s)
   expect tab.texts(css(".tickets [aria-selected=true] :is(b, small)"))
     == ["Oct. 21", "Monday", "★ 12 yd"]
+}
+
+test "in any window, records add to what the tickets show, and all of it fits" {
+  set_time_limit(120s)
+  tab = open_page()
+  words = css(".tickets :is(b, small)")
+  all_won = Book { records: Map.of(Day.all, day => (day, 100 + day.date)) }
+  for (width, height) in windows {
+    tab.resize(width, height)
+    tab.store(:local, "uninformed-broker", none)
+    plain = tab.texts(words)
+    expect plain.size == if width > 640 { 14 } else { 7 }
+
+    tab.store(:local, "uninformed-broker", json.encode(all_won))
+    expect tab.texts(words).filter(text => not text.starts_with("★")) == plain
+    expect tab.texts(css(".record")) == Day.all.map(day => "★ {100 + day.date} yd")
+    expect not tab.overflows_horizontally(css("html, .tickets, .tickets [role=tab]"))
+  }
 }
 
 test "going to another day stops the act, and wins nothing" {
