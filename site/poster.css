@@ -118,6 +118,19 @@
   .tickets [role="tab"] { flex-direction: column; align-items: center; padding-block: 3px; line-height: 1.15 }
 }
 
+/* A name and a record share the line under the date, so that a win doesn't push the stage down. */
+@media (min-width: 641px) {
+  .tickets [role="tab"]:has(.record) {
+    flex-direction: row;
+    align-content: center;
+    align-items: baseline;
+    padding-block: 1px;
+    line-height: 1.15;
+
+    b { flex-basis: 100% }
+  }
+}
+
 @media (max-width: 1100px) {
   .masthead { grid-template-columns: minmax(0, 44rem); justify-content: center }
   .masthead p { display: none }
@@ -131,7 +144,7 @@
   .poster { padding: 8px 4px 16px; border: 0; box-shadow: none }
   .tickets { gap: 2px }
   .tickets [role="tab"] { min-height: 2.5rem; padding: 2px 0; font-size: 0.75rem; mask: none }
-  .tickets small { font-size: 0.7rem }
+  .tickets small { font-size: 0.7rem; white-space: normal }
   .tickets small:not(.record) { display: none }
   .ring { border-width: 2px }
   .billing { grid-template-columns: 1fr; gap: 4px; padding: 12px }

@@ -15,11 +15,8 @@ pub view Tickets() {
   >
     view label(day) {
       <b>"Oct. {day.date}"</b>
-      if rigging.records.get(day) is some(yards) {
-        <small class="record">"★ {yards} yd"</small>
-      } else {
-        <small>{day.title}</small>
-      }
+      <small>{day.title}</small>
+      if rigging.records.get(day) is some(yards) { <small class="record">"★ {yards} yd"</small> }
     }
   </tabs.Tabs>
 }

@@ -27,7 +27,7 @@ test "a win is marked on its ticket, and a loss isn't" {
   tab.click("Start the ticker")
   wait(17s)
   tab.reload()
-  expect tab.texts(css(".tickets small"))[..2] == ["★ 12 yd", "Tuesday"]
+  expect tab.texts(css(".tickets small"))[..3] == ["Monday", "★ 12 yd", "Tuesday"]
 }
 
 test "a ticket with a record still has its day's name" {
@@ -101,7 +101,7 @@ test "a win goes to the day that was played, whichever another tab is showing" {
   one.click("Start the ticker")
   choose_day(other, 22)
   wait(17s)
-  expect other.texts(css(".tickets small"))[..2] == ["★ 12 yd", "Tuesday"]
+  expect other.texts(css(".tickets small"))[..3] == ["Monday", "★ 12 yd", "Tuesday"]
 }
 
 test "an act keeps the rig that it began with, whatever another tab does to that" {
