@@ -14,6 +14,7 @@ It's a web page of HTML and SVG, written in Stet. Stet's pages are experimental,
 - **Click** a piece of furniture to thread it next, or **pull the tape** over its hook. Click again to unthread it. **Drag** a piece to move it, or a row of the running order to change its turn. With a keyboard, Tab to a piece and use the arrows and Enter.
 - You thread with the tape that was printed that morning. If that doesn't reach his hand, the ticker won't start.
 - **Start the ticker.** The red quotation is printed first. Loops gather along the dotted lines, and a piece that carries more than it bears gives way.
+- **Hurry** plays lunch four times as fast, and **Sound** turns on the band. Press either while rigging, or during the act.
 - You win if he finishes his coffee first. That takes as many yards suspended as the ticker prints during lunch. "Suspended" counts all the tape between the ticker and his hand, including any that's wound on something or has slumped to the floor.
 
 The foot of the poster says what each piece does. Falling tape tips a lever only once it has landed on the pan. Every day is open from the start. A loss names the first thing that went wrong. The prices are invented.

@@ -52,6 +52,7 @@
 }
 
 .tools { display: flex; flex-wrap: wrap; gap: 5px; margin-top: auto }
+.choices { display: flex; flex-basis: 100%; gap: inherit }
 .tools button { flex: auto; padding-inline: 6px; font-size: 0.85rem }
 
 .fare li { margin: 0 0 2px; padding: 3px; background: #fdf5dc88; font-size: 1.05rem; font-style: italic }
@@ -68,6 +69,11 @@
 
   &:not(:last-child) { color: #6d6555 }
   &.ruinous { background: #d41a0f; color: #fff }
+}
+
+/* Beside the stage, the running order's rows are closer, to leave room for the buttons. */
+@media (min-width: 961px) {
+  .order .sortable-handle { height: 24px; min-height: 0; padding-block: 3px }
 }
 
 @media (max-width: 960px) {

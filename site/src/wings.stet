@@ -28,15 +28,11 @@ pub view Wings() {
       <p class="introduction">{patter.introduction(@day)}</p>
       <TapeLeft/>
       <RunningOrder/>
-      <Tools/>
     } else {
       <BillOfFare/>
       <Reading/>
-      <div class="tools">
-        <button aria-pressed={show.is_hurried} on.click={show.toggle_hurry()}>"Hurry"</button>
-        <button aria-pressed={band.is_playing} on.click={band.toggle()}>"Sound"</button>
-      </div>
     }
+    <Tools/>
   </aside>
 }
 
@@ -92,12 +88,18 @@ view RunningOrder() {
 
 view Tools() {
   <div class="tools">
-    <button disabled={not rigging.can_undo} on.click={rigging.undo()}>"Undo"</button>
-    <button on.click={rigging.bring_on(:opening)}>"Reset"</button>
-    <button on.click={rigging.bring_on(:house)}>"Show me a way"</button>
-    <button disabled={not rigging.can_bring_back} on.click={rigging.bring_on(:own)}>
-      "My rig"
-    </button>
+    if show.is_rigging {
+      <div class="choices">
+        <button on.click={rigging.bring_on(:opening)}>"Reset"</button>
+        <button on.click={rigging.bring_on(:house)}>"Show me a way"</button>
+        <button disabled={not rigging.can_bring_back} on.click={rigging.bring_on(:own)}>
+          "My rig"
+        </button>
+      </div>
+      <button disabled={not rigging.can_undo} on.click={rigging.undo()}>"Undo"</button>
+    }
+    <button aria-pressed={show.is_hurried} on.click={show.toggle_hurry()}>"Hurry"</button>
+    <button aria-pressed={band.is_playing} on.click={band.toggle()}>"Sound"</button>
   </div>
 }
 

@@ -1,5 +1,5 @@
 import test_tabs { BrowserTab, css, wait }
-import ./audience { choose_day, open_page, place_of, toggle, turns }
+import ./audience { choose_day, open_page, place_of, toggle, turns, windows }
 
 with test_tabs
 
@@ -122,4 +122,59 @@ test "My rig swaps two of the player's rigs, and Undo takes back both halves of 
   tab.reload()
   tab.click("My rig")
   expect running_order(tab) == ["Hat stand 1", "Pulley"]
+}
+
+test "Sound and Hurry can be pressed while rigging, and hold for the act" {
+  tab = open_page()
+  pressed = css(".tools [aria-pressed=true]")
+  for label in ["Sound", "Hurry"] { tab.click(label) }
+  expect tab.texts(pressed) == ["Hurry", "Sound"]
+
+  toggle(tab, ["Pulley", "Hat stand 2"])
+  tab.click("Start the ticker")
+  wait(3600ms)
+  expect tab.count(css(".record")) == 0
+  wait(900ms)
+  expect tab.texts(css(".record")) == ["★ 12 yd"] and tab.texts(pressed) == ["Hurry", "Sound"]
+}
+
+test "in any window, the panel has room for all its buttons, and nothing in it overlaps" {
+  set_time_limit(120s)
+  tab = open_page()
+
+  // One has the longest introduction, and the other the longest running order.
+  choose_day(tab, each(25, 29))
+  tab.click("Show me a way")
+  for (width, height) in windows {
+    tab.resize(width, height)
+    expect tab.texts(css(".tools button"))
+      == ["Reset", "Show me a way", "My rig", "Undo", "Hurry", "Sound"]
+    expect not tab.overflows_horizontally(css("html, .tools, .tools *"))
+
+    panel = tab.bounding_box(css(".wings"))
+    parts = tab.bounding_boxes(css(".wings > :not(.tools), .tools button"))
+    for at, part in parts {
+      expect part.y + part.height <= panel.y + panel.height + 0.5
+      expect not parts[..at].any(other => other.overlaps(part))
+    }
+  }
+}
+
+fn is_cut_off(tab: BrowserTab, selector: Str) -> Bool {
+  (order, last) = (tab.bounding_box(css(".order")), tab.bounding_box(css(selector)))
+  last.y + last.height > order.y + order.height
+}
+
+test "the buttons leave room for the instructions, and on a laptop for the longest running order" {
+  tab = open_page()
+  choose_day(tab, 29)
+  tab.click("Show me a way")
+  expect not is_cut_off(tab, ".order li:last-child")
+
+  choose_day(tab, 25)
+  toggle(tab, ["Hat stand 1", "Drum", "Hat stand 2"])
+  for (width, height) in windows {
+    tab.resize(width, height)
+    expect not is_cut_off(tab, ".how")
+  }
 }
