@@ -124,7 +124,7 @@
     flex-direction: row;
     align-content: center;
     align-items: baseline;
-    padding-block: 1px;
+    padding-block: 0;
     line-height: 1.15;
 
     b { flex-basis: 100% }
