@@ -1,7 +1,7 @@
 #!/usr/bin/env node
 // His expression never changes, whatever any style sheet says.
 import assert from "node:assert/strict";
-import { photograph, tour } from "./support/tour.mjs";
+import { isAnimated, photograph, tour } from "./support/tour.mjs";
 
 // This is all inside his outline, so nothing behind him shows in it.
 const features = { x: 1036, y: 328, width: 48, height: 48 };
@@ -21,12 +21,6 @@ function faceStyles() {
   }));
 }
 
-// An animation could do its work between two looks.
-function isAnimated() {
-  const face = document.querySelector(".face");
-  return document.getAnimations().some(({ effect: { target } }) => face.contains(target) || target.contains(face));
-}
-
 let composed;
 const portraits = new Map();
 
@@ -37,7 +31,7 @@ await tour(async (tab, isClose) => {
     assert.equal(styles[name], was, `in his face, the ${name} went from ${was} to ${styles[name]}`);
   }
 
-  assert(!await tab.run(isAnimated), "his face is animated");
+  assert(!await isAnimated(tab, ".face"), "his face is animated");
   if (!isClose) return;
 
   // A picture also shows what's laid over him, or done to the whole stage.

@@ -26,7 +26,9 @@ pub fn toggle(tab: BrowserTab, names: [Str]) {
 
 pub fn handle(name: Str) -> Text { css(".handle[aria-label='{name}']") }
 
-// Desktops and phones, among them the narrowest window that each of the poster's layouts is used in.
+// Desktops and phones, among them the narrowest window that each of the poster's layouts is used
+// in.
 pub const windows: List<(Int, Int)> = [
-  (1920, 1080), (1440, 900), (1366, 650), (1181, 760), (961, 700), (641, 900), (390, 800), (320, 640),
+  (1920, 1080), (1440, 900), (1366, 650), (1181, 760), (961, 700), (641, 900), (390, 800),
+  (320, 640),
 ]

@@ -30,6 +30,12 @@ export async function photograph(tab, { x, y, width, height }) {
   return (await tab.send("Page.captureScreenshot", { clip })).data;
 }
 
+// Whether an animation, which could do its work between two looks, is on, in or around an element.
+export function isAnimated(tab, selector) {
+  return tab.run(selector => document.getAnimations().some(({ effect: { target } }) =>
+    target.closest(selector) || target.querySelector(selector)), selector);
+}
+
 function onScreen(tab, x, y) {
   return tab.run((x, y) => {
     const spot = new DOMPoint(x, y).matrixTransform(document.querySelector(".scene").getScreenCTM());

@@ -142,7 +142,8 @@ test "as each day's tape runs, no price is upside down, or leaves the middle of 
   }
 }
 
-// A test can't ask the browser for a color, so this reads the style sheet that paints the stage.
+// A page test can't ask the browser for a color, so this reads the style sheet that paints the
+// stage. test/red.mjs looks at what all the sheets make of it.
 const styles: Str = embed "../../art.css"
 
 // Returns the red, green and blue of a rule's stroke.
