@@ -4,10 +4,10 @@ String ticker tape round an office, so that news of the 1929 crash reaches the b
 
 It's a web page of HTML and SVG, written in Stet. Stet's pages are experimental, and this one has been tried only in Chromium. It needs Node 22.15 or later to run.
 
-    stet run --watch    # serves it, and prints the address
-    stet test           # runs the tests
-    stet prove          # proves the claims
-    stet release        # writes the site to site/dist
+    stet run --watch       # serves it, and prints the address
+    stet test --scripts    # runs the tests, and the scripts that look at what Chromium paints
+    stet prove             # proves the claims
+    stet release           # writes the site to site/dist
 
 ## How to play
 
@@ -34,7 +34,7 @@ A saved rig that breaks a rule costs only itself. If it was on stage, its day ha
 | Rule | Proved | Only tested |
 |-|-|-|
 | The tape is one unbroken ribbon, and every printed inch is somewhere in the room | In the tape's account, each printed inch is in exactly one span, coil or heap (tape.stet, contraption.stet). None is unprinted, or comes back from his hand (act.stet). Every hook stays in the room (prop.stet). | On generated rigs, that the drawing is one joined ribbon inside the room, with each yard at its length to within half an inch, and that no span has to stretch. At the end of a win on each day, that the page draws just that ribbon. |
-| Prices arrive in order | No tape overtakes other tape (tape.stet). He reads the prices in the order printed, each when it reaches his hand, and none after the red one (broker.stet, act.stet), which is the day's only ruinous price (quotes.stet). | On each day, that every yard on the page shows its own price, and that only the ruinous one is marked red. That art.css paints it red. |
+| Prices arrive in order | No tape overtakes other tape (tape.stet). He reads the prices in the order printed, each when it reaches his hand, and none after the red one (broker.stet, act.stet), which is the day's only ruinous price (quotes.stet). | On each day, that every yard on the page shows its own price, and that only the ruinous one is marked red. That prices stay in the middle of their yards, and are upright on any yard that doesn't double back. That Chromium paints the ruinous one red, with its price showing, and no other (test/red.mjs). |
 | A bad enough price stops him | He's stopped exactly when the red quotation reaches his hand. A day is won only at the end of lunch, with him not yet stopped and with the yards that the bill asks for, and is never lost with that many. A verdict never changes (act.stet). | That his fork stops. |
 | Loops gather weight | Until a win's finale, a piece of any kind gives way once it has carried more than it bears for long enough, unless tape is still dropping from another. No other piece does. Its two spans and its coil all stay in the air, as one span (contraption.stet). | What each kind bears, that "long enough" is 50 ticks, and how a fall is drawn. |
 | The act ends | With any rig, it's over within 10 seconds of the time allowed for lunch, plus 4 for each piece. No tick can hang or panic (act.stet, bulk.stet). | That generated rigs end within 10 seconds of the verdict, that the page goes on playing ticks, and that drawing them doesn't hang or panic. |
@@ -42,21 +42,25 @@ A saved rig that breaks a rule costs only itself. If it was on stage, its day ha
 | The same rig always runs the same way | Extra ticks change nothing once it's over (act.stet). The compiler checks that a tick uses no clock (act.stet), and that the page uses no random numbers (app.stet). | That a collapsing rig ends in the same picture at two frame rates, and when hurried. That hiding the tab pauses an act, and that rigging in another tab doesn't alter it. |
 | Every day can be won with the furniture provided | Each day has a rig that wins, that the morning's tape is enough for, and that can be reached by moving and threading the day's furniture. The compiler plays all seven (playbill.stet). A saved rig is used only if it has just that furniture (book.stet). | That those rigs win on the page, and that the ticker won't start on a rig that's too long. |
 | Each day has a faster ticker and a longer lunch | All of it (days.stet). | |
-| His expression never changes | Nothing, since no claim can say what a view draws. | That his face has no parameters and reads no state. In each second of a win and of a loss, that every feature keeps its outline, class, place and size, and that only hooks are drawn after it. |
+| His expression never changes | Nothing, since no claim can say what a view draws. | That his face has no parameters and reads no state. In each second of a win and of a loss, that every feature keeps its outline, class, place and size, and that only hooks are drawn after it. That Chromium styles and paints it the same throughout (test/face.mjs). |
 
 It's also proved that a rig keeps its pieces in bounds and their hooks apart, and threads none twice (rig.stet). A saved rig is checked against those rules at run time, as it's read. A move goes to the nearest spot that's allowed unless another piece is in the way there, and threading or unthreading one piece leaves the others in order (furniture.stet, rig.stet).
 
-Saving a rig replaces only the one that it's told the player saw, and recording a win never lowers a record or touches another day's (book.stet). That the page passes those the right values, and what Undo does, are only tested, on generated steps in two tabs.
+After Reset, Show me a way or My rig, the rig that was on stage is still there or is offered by one of the three, and only a player's own rig is ever put aside (day_rigs.stet). Saving a day's rigs replaces only those that it's told were there. A win with the house's rig or the opening one changes nothing that's saved, any other leaves a record, and none lowers a record or touches another day's (book.stet). That the page passes those the right values, that they outlast a reload, and what Undo does, are only tested, partly on generated steps in two tabs.
 
-The proofs stop at the rules' files, so the state and the views are only tested. So are how the tape sags, what each device does, and the gestures. Generated rigs start from the house's rig, from the office as it's found, and from furniture scattered at random. Tests check when each sound is cued, but nothing checks how it sounds, or the other colors that the style sheets give. The red is read from the text of art.css, so a rule in another sheet could still override it.
+When a damaged save can be read apart from its rigs, it's proved that all the records that were read are kept (book.stet). That no damage to a rig hinders that reading, and that the other rigs stay, are only tested, on generated damage.
+
+The proofs stop at the rules' files, so the state and the views are only tested. So are how the tape sags, what each device does, and the gestures. Generated rigs start from the house's rig, from the office as it's found, and from furniture scattered at random. Tests check when each sound is cued, but nothing checks how it sounds, or the other colors that the style sheets give.
+
+The two scripts play wins and losses on a desktop, on a phone in dark mode, and with every `@media` rule switched on. Only the desktop plays all seven days, and a rule that applies in none of the states that they visit would get past them. To run one alone, run `stet build --dev`, and then the script.
 
 The compiler notes that `winnable_days` is slow to work out. That's the proof that each day can be won, and it takes about a second.
 
 ## The code
 
-All of it is in site/src.
+All of it is in site/src, but for the scripts in test/.
 
-- **The rules** have no vars or views. `tape` keeps the account, `rig` is what the player builds, `contraption` runs tape through it, and `act` races that against the lunch. `ribbon` works out where each yard is, and `grip` is one gesture. `days` and `playbill` have the levels, and `bulk` is only a proof.
+- **The rules** have no vars or views. `tape` keeps the account, `rig` is what the player builds, `contraption` runs tape through it, and `act` races that against the lunch. `ribbon` works out where each yard is, and `grip` is one gesture. `day_rigs` puts a rig aside, and `book` is what's saved. `days` and `playbill` have the levels, and `bulk` is only a proof.
 - **The state** is in `rigging` and `show`.
 - **The views** start at `app`, and the drawings are in art/.
 
