@@ -17,7 +17,7 @@ It's a web page of HTML and SVG, written in Stet. Stet's pages are experimental,
 - **Hurry** plays lunch four times as fast, and **Sound** turns on the band. Press either while rigging, or during the act.
 - You win if he finishes his coffee first. That takes as many yards suspended as the ticker prints during lunch. "Suspended" counts all the tape between the ticker and his hand, including any that's wound on something or has slumped to the floor.
 
-The foot of the poster says what each piece does. Falling tape tips a lever only once it has landed on the pan. Every day is open from the start. A loss names the first thing that went wrong. The prices are invented.
+The foot of the poster says what each piece does. Falling tape tips a lever only once it has landed on the pan. Every day is open from the start. The prices are invented. Where the panel isn't beside the stage, as on a phone, the last price that he has read shows under the stage during an act.
 
 **Reset** sets up the day's opening rig, and **Show me a way** sets up the house's, which wins. A rig is your own unless it's exactly one of those two, in every place and turn. Any difference, however small, makes it yours, so the house's rig with one piece nudged counts as your own.
 
@@ -28,6 +28,26 @@ A win earns a star and a record only if the act began with your own rig. After a
 Rigs and records are kept in the browser, and shared by its tabs. Each day has its own Undo. A tab that has slept through another's change to the day's rig drops its own next change, and shows the newer rig.
 
 A saved rig that breaks a rule costs only itself. If it was on stage, its day has the opening rig again, and if it was put aside, nothing is. All the other rigs and every record stay. A save that can't be read at all starts afresh.
+
+## The estimate
+
+While you rig, the bill, the running order and the hooks' rings show an estimate of what the rig can hold. It takes the rig as the dotted lines show it: every loop full, every other span taut, the lamps that would sink sunk, and nothing fallen. A rig that's too long is estimated as if there were tape enough.
+
+- A piece's **load** is half of the span on each side.
+- A drum **winds** the slack of its two spans. A threaded clerk winds half of eight seconds' printing, wherever the lever is. Each winds ten yards at most.
+- The **room** is all the spans, and all that's wound.
+- A piece is **overloaded** if its load is more than it bears. Its mark is a triangle with a "!".
+- Otherwise it's **doubtful** if it would be overloaded with those same loops full to the floor, but no lamp yet sunk. Its mark is a disc with a "?".
+
+Only what's shown is rounded: loads up to a tenth, windings down to a tenth, and the room down to a yard. No estimate keeps the ticker from starting. Once it starts, the marks go, and the bill and the rings show the real tape, which is what records count.
+
+**Its limits.** It knows nothing of timing, so it never promises a win. The first piece to give way during lunch is always one that was marked. But a marked piece may outlast lunch, and one fall can bring down unmarked pieces.
+
+**Every loss is given a cause,** by the rig that the act began with. The notice gives each of these that applies, in this order:
+
+1. The first mishap: a piece gave way, or the clerk came unwound or slept through it.
+2. How much lunch was left when the bell rang, if before the news it woke a threaded clerk who hadn't yet fallen. That isn't a mishap.
+3. That the room was less than was wanted. If it wasn't, and there was no mishap, that the tape was too slow to fill it.
 
 ## The rules that it keeps
 
