@@ -11,7 +11,7 @@ pub const patience = 50
 pub const fullest_coil = 10 * yard
 
 // A clerk can spin for this long before he's dizzy.
-const spin_seconds = 8
+pub const spin_seconds = 8
 
 // A lamp sinks by `lamp_drop` once the loop before it has gathered `lamp_trigger`.
 pub const lamp_trigger = 2 * yard

@@ -31,6 +31,9 @@ fn Span.new(from: Point, to: Point, gathers: Bool) -> Span {
   }
 }
 
+// What it holds in the end: a full loop, or else taut tape.
+pub fn Span.room(self) -> Int { max(@full, @taut) }
+
 // Tape presses on a lever's pan only by sagging onto it, and not if it was strung below. A slope
 // may be strung below one rim and yet over the middle, so that's tried by itself too.
 pub fn Span.presses_on(self, pan: Point, length: Int) -> Bool {
@@ -56,18 +59,27 @@ pub fn spans_along(props: [Prop], route: [Int]) -> List<Span> {
   spans
 }
 
-// Returns the loops that a rig will have once they've all gathered, if nothing gives way.
-pub fn planned_loops(rig: Rig) -> List<Sag> {
+// A rig's spans once all its loops have gathered, if nothing gives way. `unsunk` has the same loops,
+// with every lamp still where it was hung.
+pub data Plan { spans: List<Span>, unsunk: List<Span> }
+
+pub fn Plan.new(rig: Rig) -> Plan {
   var props = rig.pieces.map(piece => Prop(piece))
+  var unsunk = copy props
   for turn, index in rig.route {
     if props[index].kind != :lamp { continue }
     before = spans_along(props, rig.route)[turn]
     if before.full - before.taut >= lamp_trigger {
+      unsunk[index].start(0)
       props[index].start(0)
       while props[index].sunk < lamp_drop { props[index].sink() }
     }
   }
 
-  loops = spans_along(props, rig.route).filter(span => span.full > span.taut)
+  Plan { spans: spans_along(props, rig.route), unsunk: spans_along(unsunk, rig.route) }
+}
+
+pub fn planned_loops(rig: Rig) -> List<Sag> {
+  loops = Plan(rig).spans.filter(span => span.full > span.taut)
   loops.map(span => Sag(span.from, span.to, to_units(span.full)))
 }

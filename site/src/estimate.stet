@@ -1,0 +1,59 @@
+// What a rig can hold, taking it as the dotted lines show it. This knows nothing of timing.
+import ./days { Day }
+import ./furniture { Kind }
+import ./prop { fullest_coil, spin_seconds }
+import ./rig { Rig }
+import ./spans { Plan, Span }
+import ./tape { inch, yard }
+
+// The graver one comes first.
+pub type Mark = overloaded | doubtful
+
+// What's expected of a threaded piece, which is at `index` in the rig's pieces.
+pub data Burden { index: Int, load: Int, wound: Int?, mark: Mark? }
+
+// `burdens` has one for each turn in the route.
+pub data Estimate { burdens: List<Burden>, room: Int }
+
+pub fn Estimate.new(day: Day, rig: Rig) -> Estimate {
+  plan = Plan(rig)
+  var burdens = List<Burden>()
+  for turn, index in rig.route {
+    kind = rig.pieces[index].kind
+    burdens.push(Burden {
+      index,
+      load: load_at(plan.spans, turn),
+      wound: winding(day, kind, plan.spans[turn], plan.spans[turn + 1]),
+      mark: mark_at(plan, turn, kind),
+    })
+  }
+
+  room = plan.spans.sum(span => span.room()) + burdens.sum(burden => burden.wound else 0)
+  Estimate { burdens, room }
+}
+
+// Half a unit counts as a whole one, so that halving hides no overload.
+fn load_at(spans: [Span], turn: Int) -> Int {
+  (spans[turn].room() + spans[turn + 1].room()).ceil_div(2)
+}
+
+fn mark_at(plan: Plan, turn: Int, kind: Kind) -> Mark? {
+  if load_at(plan.spans, turn) > kind.bears * yard { return :overloaded }
+  if load_at(plan.unsunk, turn) > kind.bears * yard { return :doubtful }
+  none
+}
+
+fn winding(day: Day, kind: Kind, before: Span, after: Span) -> Int? {
+  wanted = match kind {
+    :drum => before.room() - before.taut + after.room() - after.taut
+    :clerk => spin_seconds * day.speed * inch / 2
+    else => return none
+  }
+
+  min(wanted, fullest_coil)
+}
+
+// These round for showing, and never in the rig's favor.
+pub fn Burden.load_in_tenths(self) -> Int { @load.ceil_div(yard / 10) }
+pub fn Burden.wound_in_tenths(self) -> Int? { (try @wound).floor_div(yard / 10) }
+pub fn Estimate.room_in_yards(self) -> Int { @room.floor_div(yard) }
