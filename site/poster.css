@@ -90,6 +90,7 @@
 
   .lettering { height: 6.2cqw; filter: drop-shadow(2px 2px 0 var(--ink)) }
   b { display: block; color: #ffd96a; font-size: 1.3em; font-style: normal }
+  .caution { color: #ffd96a; font-style: normal; font-weight: bold }
 }
 
 .notice {

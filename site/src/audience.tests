@@ -11,6 +11,9 @@ pub fn place_of(tab: BrowserTab, name: Str) -> Text {
 // Returns the number on each piece's hook, which is blank for one that isn't threaded.
 pub fn turns(tab: BrowserTab) -> List<Text> { tab.texts(css(".handle")) }
 
+// Returns the bill's boast or warning, and its yards.
+pub fn bill(tab: BrowserTab) -> List<Text> { tab.texts(css(".boast, .billing strong")) }
+
 // Few frames make for quick tests, and the act is the same at any rate.
 pub fn open_page() -> BrowserTab {
   tab = open_tab("/")

@@ -1,9 +1,11 @@
 // The management's words.
 import ./act { Act, Verdict }
 import ./days { Day, ticks_a_second }
+import ./estimate { Estimate, Mark }
 import ./furniture { Kind }
 import ./lunch { course_at }
 import ./quotes { quote_at }
+import ./rig { Rig }
 
 pub table introduction(day: Day) -> Str {
   :monday         => "Keep the red price from his hand until he has had his coffee. A loop gathers before each hat stand."
@@ -35,6 +37,17 @@ pub table billing(yards: Int) -> Str {
   32..=43 => "Never before attempted indoors,"
   44..=59 => "The nervous are asked to withdraw:"
   else    => "In defiance of Nature and the Exchange,"
+}
+
+// Tells of the pieces that have the gravest mark, if any is marked.
+pub fn warning(rig: Rig, estimate: Estimate) -> Text? {
+  for mark in Mark.all {
+    marked = estimate.burdens.filter(burden => burden.mark == mark)
+    if marked is [only] { return "{rig.name_of(only.index)} is {mark.name}" }
+    if marked.size > 1 { return "{marked.size} pieces are {mark.name}" }
+  }
+
+  none
 }
 
 pub fn report(day: Day, verdict: Verdict) -> Text {

@@ -1,4 +1,3 @@
-import ./rig { Rig }
 import ./staging { Meddling, played_out, players_rigs, threaded }
 
 fn mishaps_with(rig: Rig) -> List<Text> { mishaps(played_out(:tuesday, rig)) }

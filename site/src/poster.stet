@@ -16,13 +16,21 @@ pub view Masthead() {
   </header>
 }
 
-// The bill follows the tape until lunch ends, and then stands.
+// The bill gives the estimate until the ticker starts, follows the tape until lunch ends, and then
+// stands.
 pub view Billing() {
-  live yards = (show.act.verdict?.suspended else show.act.machine.tape.suspended()) / yard
+  live suspended = show.act.verdict?.suspended else show.act.machine.tape.suspended()
+  live yards = if show.is_rigging { rigging.estimate.room_in_yards() } else { @suspended / yard }
+  live words = if show.is_rigging { "Room for {@yards} yards" } else { "{@yards} yards suspended" }
+  live warning = if show.is_rigging { patter.warning(rigging.rig, rigging.estimate) } else { none }
 
   <p class="billing">
-    <i>{patter.billing(@yards)}</i>
-    <strong><Lettering words="{@yards} yards suspended"/></strong>
+    <i class="boast">
+      // A screen reader announces each warning, but not each boast.
+      <span class="caution" aria-live="polite">{@warning else ""}</span>
+      if @warning is none { {patter.billing(@yards)} }
+    </i>
+    <strong><Lettering words={@words}/></strong>
     <i class="wanted">
       <b>"{rigging.day.printed_at_lunch() / yard} are wanted"</b>
       " by the end of his coffee"

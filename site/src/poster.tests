@@ -1,12 +1,14 @@
 import test_tabs { css, wait }
-import ./audience { choose_day, handle, open_page, toggle, turns }
+import ./audience { bill, choose_day, handle, open_page, toggle, turns }
 
 with test_tabs
 
 test "the bill counts whole yards, and asks for all that's printed during lunch" {
   tab = open_page()
   toggle(tab, ["Hat stand 1"])
-  expect tab.texts(css(".billing strong")) == ["5 yards suspended"]  // It's 5.76 across the room.
+  expect tab.texts(css(".billing strong")) == ["Room for 5 yards"]  // It's 5.76 across the room.
+  tab.click("Start the ticker")
+  expect tab.texts(css(".billing strong")) == ["5 yards suspended"]
   expect tab.texts(css(".wanted b")) == ["12 are wanted"]  // That's 27 inches for 16 seconds.
   choose_day(tab, 29)
   expect tab.texts(css(".wanted b")) == ["65 are wanted"]  // That's 78 inches for 30 seconds.
@@ -62,4 +64,47 @@ test "one nudge to the house's rig earns the star, even if another tab undoes it
   expect tab.texts(css(".notice h2")) == ["Uninformed"]
     and tab.texts(css(".notice p")) == [finished]
   expect tab.texts(css(".record")) == ["★ 12 yd"]
+}
+
+test "the bill follows each change to the rig, whether by a key, Undo, a button or another tab" {
+  (tab, other) = (open_page(), open_page())
+  expect bill(tab) == ["Hat stand 1 is overloaded", "Room for 8 yards"]
+  toggle(tab, ["Pulley"])
+  expect bill(tab) == ["Positively, and in full view,", "Room for 9 yards"]
+  toggle(other, ["Hat stand 2"])
+  expect bill(tab) == ["Positively, and in full view,", "Room for 13 yards"]
+
+  for label in ["Undo", "My rig"] {
+    tab.click("Reset")
+    expect bill(tab) == ["Hat stand 1 is overloaded", "Room for 8 yards"]
+    tab.click(label)
+    expect bill(tab) == ["Positively, and in full view,", "Room for 13 yards"]
+  }
+}
+
+test "a warning doesn't keep the ticker from starting, and then the bill is of the real tape" {
+  tab = open_page()
+  choose_day(tab, 29)
+  tab.click("Show me a way")
+  expect bill(tab) == ["2 pieces are doubtful", "Room for 70 yards"]
+  expect tab.texts(css(".billing [aria-live]")) == ["2 pieces are doubtful"]
+  tab.click("Start the ticker")
+  expect bill(tab) == ["Against the advice of his bankers,", "25 yards suspended"]
+  tab.click("Back to the rigging")
+  expect bill(tab) == ["2 pieces are doubtful", "Room for 70 yards"]
+}
+
+test "the bill names or counts the overloaded, and tells of the doubtful only if there are none" {
+  tab = open_page()
+  choose_day(tab, 29)
+  tab.click("Show me a way")
+
+  // Lamp 1 stays doubtful throughout.
+  for _ in 0..3 { tab.press_in(handle("Hat stand 2"), "right") }
+  expect bill(tab)[0] == "Hat stand 2 is overloaded"
+  for _ in 0..3 { tab.press_in(handle("Lamp 2"), "left") }
+  expect bill(tab)[0] == "2 pieces are overloaded"
+  tab.click("Show me a way")
+  toggle(tab, ["Lamp 2"])
+  expect bill(tab)[0] == "Lamp 1 is doubtful"
 }

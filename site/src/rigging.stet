@@ -5,6 +5,7 @@ import extra/undo { History }
 import ./book { Book, read_book }
 import ./day_rigs { Choice, DayRigs }
 import ./days { Day }
+import ./estimate { Estimate }
 import ./geometry { Point }
 import ./grip { Grip }
 import ./rig { Rig }
@@ -24,6 +25,7 @@ live settled = @rigs.on_stage
 pub live records = @book.value.records
 pub live rig = @gesture?.rig else @settled
 pub live is_too_long = @rig.length() > @day.news()
+pub live estimate = Estimate(@day, @rig)
 pub live can_bring_back = @rigs.aside is some(aside) and aside != @settled
 pub live can_undo = @trails.get(@day) is some(trail) and trail.history.can_undo()
 
