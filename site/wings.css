@@ -45,10 +45,14 @@
   display: flex;
   flex: 1;
   gap: 8px;
-  align-items: center;
+  align-items: baseline;
 
-  b { width: 20px; border-radius: 50%; background: var(--ink); color: var(--paper); font: bold 12px/20px var(--font-tape); text-align: center }
-  small { margin-left: auto }
+  b { flex: none; width: 20px; border-radius: 50%; background: var(--ink); color: var(--paper); font: bold 12px/20px var(--font-tape); text-align: center }
+  span { flex: none }
+  /* The loads make a column at the right, and what doesn't fit beside one goes under it. */
+  small { display: flex; flex: 1; flex-flow: row-reverse wrap; gap: 0 7px; font-size: 0.8rem; line-height: 1; white-space: nowrap }
+  strong { color: var(--ink) }
+  .overloaded { color: var(--red) }
 }
 
 .tools { display: flex; flex-wrap: wrap; gap: 5px; margin-top: auto }

@@ -2,6 +2,7 @@
 import extra/sortable { Sortable }
 import ./band
 import ./days { ticks_a_second }
+import ./estimate { Burden }
 import ./lunch { Course, course_at }
 import ./patter
 import ./rigging
@@ -51,13 +52,14 @@ view TapeLeft() {
 }
 
 // A piece that the tape goes round.
-data Stop { index: Int, turn: Int, name: Text, bears: Int }
+data Stop { index: Int, turn: Int, name: Text, bears: Int, burden: Burden }
 
 view RunningOrder() {
   live rig = rigging.rig
   live stops = List.filled_by(@rig.route.size, turn => {
     index = @rig.route[turn]
-    Stop { index, turn, name: @rig.name_of(index), bears: @rig.pieces[index].kind.bears }
+    burden = rigging.estimate.burdens[turn]
+    Stop { index, turn, name: @rig.name_of(index), bears: @rig.pieces[index].kind.bears, burden }
   })
 
   <section class="order">
@@ -73,7 +75,7 @@ view RunningOrder() {
         <span class="stop">
           <b>{stop.turn + 1}</b>
           <span>{stop.name}</span>
-          <small>"bears {stop.bears} yd"</small>
+          <Figures burden={stop.burden} bears={stop.bears}/>
         </span>
       }
     </Sortable>
@@ -84,6 +86,14 @@ view RunningOrder() {
       </p>
     }
   </section>
+}
+
+view Figures(burden: Burden, bears: Int) {
+  <small>
+    <i>"{patter.in_tenths(burden.load_in_tenths())} of {bears} yd"</i>
+    if burden.mark is some(mark) { " " <strong class={mark.name}>{mark.name}</strong> }
+    if burden.wound_in_tenths() is some(tenths) { " " <i>"winds {patter.in_tenths(tenths)}"</i> }
+  </small>
 }
 
 view Tools() {
