@@ -36,8 +36,8 @@ While you rig, the bill, the running order and the hooks' rings show an estimate
 - A piece's **load** is half of the span on each side.
 - A drum **winds** the slack of its two spans. A threaded clerk winds half of eight seconds' printing, wherever the lever is. Each winds ten yards at most.
 - The **room** is all the spans, and all that's wound.
-- A piece is **overloaded** if its load is more than it bears. Its mark is a triangle with a "!".
-- Otherwise it's **doubtful** if it would be overloaded with those same loops full to the floor, but no lamp yet sunk. Its mark is a disc with a "?".
+- A piece is **overloaded** if its load is more than it bears. On the stage, its hook is set in a solid burst.
+- Otherwise it's **doubtful** if it would be overloaded with those same loops full to the floor, but no lamp yet sunk. Its hook is set in a hollow square.
 
 Only what's shown is rounded: loads up to a tenth, windings down to a tenth, and the room down to a yard. No estimate keeps the ticker from starting. Once it starts, the marks go, and the bill and the rings show the real tape, which is what records count.
 

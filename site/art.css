@@ -71,4 +71,9 @@
 .gauge-track { fill: var(--ink) }
 .gauge { fill: none; stroke: #ffd96a; stroke-width: 4.5 }
 .gauge.strained { stroke: #ff5a3c }
+.mark { fill: none; stroke-linejoin: round }
+.overloaded .mark-edge { stroke: var(--paper); stroke-width: 4 }
+.overloaded .mark-ink { fill: #ff5a3c }
+.doubtful .mark-edge { stroke: var(--ink); stroke-width: 10 }
+.doubtful .mark-ink { stroke: #ffd96a; stroke-width: 6 }
 .turn { fill: var(--paper); font: bold 15px var(--font-tape); text-anchor: middle; letter-spacing: -1px }

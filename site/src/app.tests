@@ -58,9 +58,13 @@ test "lunch waits while the tab is hidden" {
 test "a hook's ring shows the weight on it, and warns before it gives way" {
   tab = open_page()
 
-  // The hat stand carries half of 5.98 yards, and can bear 4.
+  // The hat stand can bear 4 yards. It's estimated at half of 8.22, and begins with half of 5.98.
+  expect tab.attribute(css(".gauge"), "stroke-dasharray") == "102 100"
+  expect tab.count(css(".strained")) == 1
+  tab.click("Start the ticker")
   expect tab.attribute(css(".gauge"), "stroke-dasharray") == "74 100"
   expect tab.count(css(".strained")) == 0
+  tab.click("Back to the rigging")
 
   // A loop from the ceiling is too much for it.
   toggle(tab, ["Hat stand 1", "Pulley", "Hat stand 1"])

@@ -41,6 +41,11 @@ pub view Company() {
         "the tape on either side of it, and the ring on its hook fills as it nears what it can bear."
       </p>
       <p>
+        <b>"Of the estimate. "</b>
+        "It takes every loop as full, and promises no win. A burst marks a piece that's overloaded, "
+        "and a square one that's doubtful: it may give way before a lamp has sunk."
+      </p>
+      <p>
         <b>"Of the keyboard. "</b>
         "Tab to a piece, move it with the arrows, and press Enter to thread or unthread it."
       </p>

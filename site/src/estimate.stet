@@ -32,6 +32,11 @@ pub fn Estimate.new(day: Day, rig: Rig) -> Estimate {
   Estimate { burdens, room }
 }
 
+// Returns none for a piece that isn't threaded.
+pub fn Estimate.burden_of(self, index: Int) -> Burden? {
+  @burdens.first_where(burden => burden.index == index)
+}
+
 // Half a unit counts as a whole one, so that halving hides no overload.
 fn load_at(spans: [Span], turn: Int) -> Int {
   (spans[turn].room() + spans[turn + 1].room()).ceil_div(2)

@@ -1,7 +1,7 @@
 // The picture of the office, in which the furniture is moved and threaded.
 import ./aim { target_at }
 import ./art/diner { Diner, Face }
-import ./art/guides { Hook, LoopsToCome, Pull, Shortfall }
+import ./art/guides { Badge, Hook, LoopsToCome, Pull, Shortfall }
 import ./art/office { Backdrop, Ticker }
 import ./art/paper { Paper }
 import ./art/props { Figure }
@@ -67,6 +67,9 @@ view Handle(index: Int, prop: Prop) {
   live turn = show.act.rig.route.find(index)
   live name = show.act.rig.name_of(index)
   live is_idle = show.is_rigging and rigging.gesture is none
+  live burden = if show.is_rigging { rigging.estimate.burden_of(index) } else { none }
+  live mark = @burden?.mark
+  live heading = if @mark is some(mark) { "{@name} is {mark.name}" } else { @name }
 
   <g
     class="handle"
@@ -74,13 +77,17 @@ view Handle(index: Int, prop: Prop) {
     role="button"
     tabindex="0"
     aria-label={@name}
-    data-tip={if @is_idle { some("{@name}. {talent(prop.kind)}") } else { none }}
+    aria-description={@mark?.name}
+    data-tip={if @is_idle { some("{@heading}. {talent(prop.kind)}") } else { none }}
     aria-pressed={@turn is not none}
     aria-disabled={not show.is_rigging}
     on.keydown={steer(index, event)}
   >
+    if @mark is some(mark) { <Badge mark={mark}/> }
     <circle class="focus-ring" r="30"/>
-    if prop.kind != :lever { <Hook machine={@machine} index={index} turn={@turn}/> }
+    if prop.kind != :lever {
+      <Hook kind={prop.kind} load={@burden?.load else @machine.load_on(index)} turn={@turn}/>
+    }
   </g>
 }
 

@@ -199,3 +199,65 @@ test "he eats until the news comes, and then his fork stays in the air" {
 
   expect poses[0] != poses[1] and poses[2] == poses[3]
 }
+
+// Returns a piece's mark, which has to be the same to the eye and to a screen reader.
+fn mark_on(tab: BrowserTab, name: Str) -> Text? {
+  spoken = tab.attribute(handle(name), "aria-description")
+  for mark in ["overloaded", "doubtful"] {
+    drawn = tab.count(css(".handle[aria-label='{name}'] .mark.{mark}"))
+    expect drawn == if spoken == mark { 1 } else { 0 }
+  }
+
+  spoken
+}
+
+test "a piece has its mark only while it's threaded, and until the ticker starts" {
+  tab = open_page()
+  toggle(tab, ["Hat stand 2"])
+  expect mark_on(tab, "Hat stand 1") == "overloaded" and tab.count(css(".mark")) == 1
+  expect mark_on(tab, "Hat stand 2") is none and mark_on(tab, "Pulley") is none
+
+  tab.click("Start the ticker")
+  expect mark_on(tab, "Hat stand 1") is none
+  tab.click("Back to the rigging")
+  expect mark_on(tab, "Hat stand 1") == "overloaded"
+
+  toggle(tab, ["Hat stand 1"])
+  expect mark_on(tab, "Hat stand 1") is none
+}
+
+test "the marked piece gives way first, and then brings down an unmarked one" {
+  tab = open_page()
+  toggle(tab, ["Hat stand 2"])
+  tab.click("Start the ticker")
+  expect test_tabs.becomes_true(16s, () => tab.count(handle("Hat stand 1")) == 0)
+  expect tab.count(handle("Hat stand 2")) == 1
+  expect test_tabs.becomes_true(2s, () => tab.count(handle("Hat stand 2")) == 0)
+}
+
+test "the two marks have different shapes, and are named in a piece's tooltip" {
+  tab = open_page()
+  choose_day(tab, 29)
+  tab.click("Show me a way")
+  for _ in 0..3 { tab.press_in(handle("Lamp 2"), "left") }
+  expect mark_on(tab, "Lamp 1") == "doubtful" and mark_on(tab, "Lamp 2") == "overloaded"
+  expect tab.attribute(css(".doubtful .mark-ink"), "d")
+    != tab.attribute(css(".overloaded .mark-ink"), "d")
+  expect tab.attribute(handle("Lamp 1"), "data-tip") is some(tip)
+    and tip.starts_with("Lamp 1 is doubtful. Sinks")
+}
+
+test "rings and marks follow a drag, even of a piece that's threaded out of its order" {
+  tab = open_page()
+  toggle(tab, ["Hat stand 1", "Hat stand 2"])
+  expect tab.attribute(css(".gauge"), "stroke-dasharray") == "91 100"
+  expect mark_on(tab, "Hat stand 2") is none
+
+  point_in_room(tab, 770, 540)
+  tab.pointer_down()
+  point_in_room(tab, 100, 540)
+  expect tab.attribute(css(".gauge"), "stroke-dasharray") == "109 100"
+  expect mark_on(tab, "Hat stand 2") == "overloaded"
+  tab.press("escape")
+  expect mark_on(tab, "Hat stand 2") is none
+}

@@ -1,6 +1,6 @@
 // Marks on the picture that help with the rigging.
-import ../contraption { Contraption }
-import ../furniture { hand }
+import ../estimate { Mark }
+import ../furniture { Kind, hand }
 import ../grip { Grip }
 import ../rig { Rig }
 import ../spans { planned_loops }
@@ -26,8 +26,8 @@ pub view Pull(grip: Grip) {
 }
 
 // A hook shows its turn in the route, inside a ring that fills as the weight on it nears its limit.
-pub view Hook(machine: Contraption, index: Int, turn: Int?) {
-  live percent = machine.load_on(index) * 100 / max(machine.props[index].kind.bears * yard, 1)
+pub view Hook(kind: Kind, load: Int, turn: Int?) {
+  live percent = load * 100 / max(kind.bears * yard, 1)
 
   if turn is some(number) {
     <circle class="gauge-track" r="17"/>
@@ -43,4 +43,17 @@ pub view Hook(machine: Contraption, index: Int, turn: Int?) {
   } else {
     <circle class="free-hook" r="12"/>
   }
+}
+
+// Each keeps within its hook's elbow room, so that it can't cover another hook or mark.
+table outline(mark: Mark) -> Str {
+  :overloaded => "M0 -28L7 -18L24 -24L18 -7L28 0L18 7L24 24L7 18L0 28L-7 18L-24 24L-18 7L-28 0L-18 -7L-24 -24L-7 -18Z"
+  :doubtful   => "M-25 -25H25V25H-25Z"
+}
+
+pub view Badge(mark: Mark) {
+  <g class="mark {mark.name}">
+    <path class="mark-edge" d={outline(mark)}/>
+    <path class="mark-ink" d={outline(mark)}/>
+  </g>
 }
