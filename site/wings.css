@@ -51,6 +51,7 @@
   span { flex: none }
   /* The loads make a column at the right, and what doesn't fit beside one goes under it. */
   small { display: flex; flex: 1; flex-flow: row-reverse wrap; gap: 0 7px; font-size: 0.8rem; line-height: 1; white-space: nowrap }
+  i + i, strong + i { margin-right: auto }
   strong { color: var(--ink) }
   .overloaded { color: var(--red) }
 }
