@@ -6,6 +6,7 @@ import ./furniture { Kind }
 import ./lunch { course_at }
 import ./quotes { quote_at }
 import ./rig { Rig }
+import ./tape { yard }
 
 pub table introduction(day: Day) -> Str {
   :monday         => "Keep the red price from his hand until he has had his coffee. A loop gathers before each hat stand."
@@ -57,8 +58,46 @@ pub fn report(day: Day, verdict: Verdict) -> Text {
   }
 
   course = course_at(day, verdict.tick).name
-  tenths = max(((day.lunch_ticks() - verdict.tick) * 10).ceil_div(ticks_a_second), 1)
+  tenths = max(tenths_to_go(day, verdict.tick), 1)
   "{news} reached him during the {course}, {in_tenths(tenths)} seconds too soon."
+}
+
+fn tenths_to_go(day: Day, tick: Int) -> Int {
+  ((day.lunch_ticks() - tick) * 10).ceil_div(ticks_a_second)
+}
+
+// Returns why an act was lost, going by the rig that it began with.
+pub fn causes(act: Act) -> List<Text> {
+  // Every loss is given a cause, and nothing else is.
+  claim (result.size > 0) == (act.verdict is some(verdict) and not verdict.is_won)
+
+  var lines = List<Text>()
+  if act.verdict?.is_won != false { return lines }
+  day = act.day()
+
+  // The first mishap tends to cause the rest.
+  mishap = mishaps(act).first()
+  if mishap is some(words) { lines.push(words) }
+  if clerk_woken_at(act) is some(tick) {
+    lines.push("The bell rang with {in_tenths(tenths_to_go(day, tick))} seconds of lunch to go.")
+  }
+
+  (room, wanted) = (Estimate(day, act.rig).room_in_yards(), day.printed_at_lunch() / yard)
+  if room < wanted {
+    lines.push("The rig had room for only {room} of the {wanted} yards wanted.")
+  } else if mishap is none {
+    lines.push("There was room enough, but the tape was too slow to fill it.")
+  }
+
+  lines
+}
+
+// Returns when the bell woke a threaded clerk, if that was before the news, and before any fall of
+// his. Within a tick, the tape moves first, then the bell rings, and then things fall.
+fn clerk_woken_at(act: Act) -> Int? {
+  clerk = act.machine.props[try act.rig.route.first_where(at => act.rig.pieces[at].kind == :clerk)]
+  tick = try clerk.started_at
+  if tick < act.eaten() and tick <= (clerk.fell_at else tick) { tick } else { none }
 }
 
 // Returns what went wrong with the furniture during lunch, so that the player can mend it.

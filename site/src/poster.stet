@@ -46,8 +46,7 @@ pub view Notice(verdict: Verdict) {
     <p>{patter.report(rigging.day, verdict)}</p>
     if show.act.rig == house_rig(rigging.day) { <p>"The management's rig earns no star."</p> }
     if not verdict.is_won {
-      // The first mishap tends to cause the rest.
-      if patter.mishaps(show.act).first() is some(mishap) { <p>{mishap}</p> }
+      for cause in patter.causes(show.act) { <p>{cause}</p> }
       <button class="primary" on.click={leave_for(rigging.day)}>"Rig it again"</button>
     } else if rigging.day.next() is some(tomorrow) {
       <button class="primary" on.click={leave_for(tomorrow)}>"On to {tomorrow.title}"</button>

@@ -1,5 +1,6 @@
-import test_tabs { css, wait }
+import test_tabs { BrowserTab, css, wait }
 import ./audience { bill, choose_day, handle, open_page, toggle, turns }
+import ./staging { played_out }
 
 with test_tabs
 
@@ -22,8 +23,10 @@ test "a loss says when he heard" {
 
   // The news takes 7.68 seconds of the 16, and each course takes 3.2.
   expect tab.texts(css(".notice h2")) == ["Informed"]
-  expect tab.texts(css(".notice p"))
-    == ["NY.CENTRAL 43 reached him during the chop, 8.4 seconds too soon."]
+  expect tab.texts(css(".notice p")) == [
+    "NY.CENTRAL 43 reached him during the chop, 8.4 seconds too soon.",
+    "The rig had room for only 5 of the 12 yards wanted.",
+  ]
   tab.click("Rig it again")
   expect tab.count(css(".notice")) == 0 and tab.count(css(".fatal")) == 0
 }
@@ -107,4 +110,79 @@ test "the bill names or counts the overloaded, and tells of the doubtful only if
   tab.click("Show me a way")
   toggle(tab, ["Lamp 2"])
   expect bill(tab)[0] == "Lamp 1 is doubtful"
+}
+
+fn notice_at_the_end(tab: BrowserTab) -> List<Text> {
+  expect test_tabs.becomes_true(40s, () => tab.count(css(".notice")) == 1)
+  tab.texts(css(".notice :is(h2, p)"))
+}
+
+test "a loss is given its mishap and then its room, by the rig that the act began with" {
+  (tab, other) = (open_page(), open_page())
+  tab.click("Start the ticker")
+  wait(2s)
+  if each(false, true) { toggle(other, ["Pulley"]) }
+  expect notice_at_the_end(tab) == [
+    "Informed",
+    "NY.CENTRAL 43 reached him during the pie, 6.4 seconds too soon.",
+    "Hat stand 1 gave way under more than 4 yards.",
+    "The rig had room for only 8 of the 12 yards wanted.",
+  ]
+  expect bill(tab) == ["A modest exhibition of", "7 yards suspended"]
+}
+
+test "a win is given no cause, and its record is what was suspended and not the room" {
+  tab = open_page()
+  toggle(tab, ["Pulley", "Hat stand 2"])
+  expect bill(tab)[1] == "Room for 13 yards"
+  tab.click("Start the ticker")
+  expect notice_at_the_end(tab) == ["Uninformed", finished]
+  expect tab.texts(css(".record")) == ["★ 12 yd"]
+}
+
+test "with just the room that's wanted and no mishap, the tape was too slow" {
+  tab = open_page()
+  toggle(tab, ["Pulley", "Hat stand 2"])
+  for _ in 0..10 { tab.press_in(handle("Pulley"), "down") }
+  expect bill(tab)[1] == "Room for 12 yards"
+  tab.click("Start the ticker")
+  expect notice_at_the_end(tab) == [
+    "Informed",
+    "NY.CENTRAL 43 reached him during the coffee, 0.3 seconds too soon.",
+    "There was room enough, but the tape was too slow to fill it.",
+  ]
+  expect bill(tab)[1] == "11 yards suspended"
+}
+
+test "the lever's place doesn't change the estimate, and its bell is told of if it rang" {
+  tab = open_page()
+  choose_day(tab, 24)
+  tab.click("Show me a way")
+  (key, presses) = each(("up", 10), ("right", 15))
+  for _ in 0..presses { tab.press_in(handle("Lever"), key) }
+  expect bill(tab)[1] == "Room for 36 yards"
+  expect tab.texts(css(".stop small")).last() == "2.7 of 5 yd winds 6.0"
+
+  for label in ["Start the ticker", "Hurry"] { tab.click(label) }
+  if key == "up" {
+    expect notice_at_the_end(tab) == [
+      "Informed",
+      "GEN.MOTORS 12¼ reached him during the coffee, 1.5 seconds too soon.",
+      "The clerk was woken too early, and came unwound.",
+      "The bell rang with 11.3 seconds of lunch to go.",
+    ]
+  } else {
+    expect notice_at_the_end(tab)[2..] == ["The clerk slept through it."]
+  }
+}
+
+test "Black Tuesday's doubtful lamps outlast lunch" {
+  set_time_limit(120s)
+  tab = open_page()
+  choose_day(tab, 29)
+  for label in ["Show me a way", "Start the ticker", "Hurry"] { tab.click(label) }
+  expect notice_at_the_end(tab)[0] == "Uninformed" and bill(tab)[1] == "68 yards suspended"
+
+  act = played_out(:black_tuesday, house_rig(:black_tuesday))
+  expect act.machine.props.all(prop => prop.fell_at is none)
 }
