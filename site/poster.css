@@ -93,6 +93,19 @@
   .caution { color: #ffd96a; font-style: normal; font-weight: bold }
 }
 
+.last-price {
+  display: none;
+  gap: 12px;
+  align-items: baseline;
+  margin: 0;
+  padding-left: 12px;
+  border-top: 2px solid var(--ink);
+
+  i { color: var(--teal) }
+  b { flex: 1; padding: 5px; background: var(--paper); font: bold 1rem var(--font-tape); letter-spacing: 0.1em; text-align: center }
+  .ruinous { background: #d41a0f; color: #fff }
+}
+
 .notice {
   position: absolute;
   top: 11cqw;
@@ -113,6 +126,19 @@
   h2, p { margin: 0 }
   .lettering { height: 7cqw; filter: drop-shadow(2px 2px 0 var(--gold)) }
   &.won h2 { color: var(--red) }
+}
+
+/* A loss can have three causes, so its notice is wider and closer set, to stay within the stage. */
+@media (min-width: 641px) {
+  .notice:not(.won) {
+    top: 27.5cqw;
+    left: 6cqw;
+    gap: 1.1cqw;
+    width: 63cqw;
+    padding: 2cqw 2.4cqw 2.4cqw;
+    font-size: clamp(0.9rem, 2.2cqw, 1.1rem);
+    translate: 0 -50%;
+  }
 }
 
 @media (max-width: 1180px), (max-height: 750px) {
@@ -139,6 +165,7 @@
 
 @media (max-width: 960px) {
   .house { grid-template-columns: minmax(0, 1fr) }
+  .last-price { display: flex }
 }
 
 @media (max-width: 640px) {

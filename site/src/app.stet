@@ -5,7 +5,7 @@ import widgets/tooltips
 import ./wings { Wings }
 import ./company { Company }
 import ./keys
-import ./poster { Billing, Masthead, Notice }
+import ./poster { Billing, LastPrice, Masthead, Notice }
 import ./show
 import ./stage { Stage }
 import ./tickets { Tickets }
@@ -20,6 +20,7 @@ view Page() {
     <tabs.Panel id="days" class="house">
       <div class="ring">
         <Stage/>
+        if not show.is_rigging { <LastPrice/> }
         <div role="status">
           if show.is_over and show.act.verdict is some(verdict) { <Notice verdict={verdict}/> }
         </div>

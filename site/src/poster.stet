@@ -38,6 +38,17 @@ pub view Billing() {
   </p>
 }
 
+// On a small stage the tape can't be read, and the panel that has his reading is out of sight.
+pub view LastPrice() {
+  <p class="last-price">
+    <i>"He reads"</i>
+    " "
+    if show.act.broker.prices.last() is some(price) {
+      <b class.ruinous={price.is_ruinous()}>{price.label()}</b>
+    }
+  </p>
+}
+
 pub view Notice(verdict: Verdict) {
   <section class="notice" class.won={verdict.is_won}>
     <h2>

@@ -1,5 +1,5 @@
 import test_tabs { BrowserTab, css, wait }
-import ./audience { bill, choose_day, handle, open_page, toggle, turns }
+import ./audience { bill, choose_day, handle, open_page, toggle, turns, windows }
 import ./staging { played_out }
 
 with test_tabs
@@ -185,4 +185,88 @@ test "Black Tuesday's doubtful lamps outlast lunch" {
 
   act = played_out(:black_tuesday, house_rig(:black_tuesday))
   expect act.machine.props.all(prop => prop.fell_at is none)
+}
+
+// Each has to be on the screen whole, and clear of the others.
+fn expect_in_view(tab: BrowserTab, window: (Int, Int), selectors: [Str]) {
+  boxes = selectors.map(selector => tab.bounding_box(css(selector)))
+  for at, box in boxes {
+    expect 0.0 <= box.x < box.x + box.width <= F64(window.0)
+    expect 0.0 <= box.y < box.y + box.height <= F64(window.1)
+    expect not boxes[..at].any(other => other.overlaps(box))
+  }
+}
+
+test "on a phone, the warning, the room and then the last price are in view with the stage" {
+  set_time_limit(120s)
+  phone = (390, 844)
+  tab = open_page()
+  tab.resize(phone.0, phone.1)
+  expect_in_view(tab, phone, [".masthead", ".stage", ".caution", ".billing strong", "#start"])
+  expect tab.count(css(".last-price")) == 0
+
+  tab.click("Start the ticker")
+  for _ in 0..15 {
+    price = tab.texts(css(".last-price b"))
+    expect price == tab.texts(css(".reading li:last-child"))
+    expect (tab.count(css(".last-price .ruinous")) == 1) == (price == ["NY.CENTRAL 43"])
+    expect_in_view(tab, phone, [".masthead", ".stage", ".last-price b", ".billing"])
+    wait(1s)
+  }
+
+  expect tab.texts(css(".last-price .ruinous")) == ["NY.CENTRAL 43"]
+  expect_in_view(tab, phone, [".masthead", ".stage", ".last-price", ".notice"])
+}
+
+fn is_within(tab: BrowserTab, parts: Str, whole: Str) -> Bool {
+  frame = tab.bounding_box(css(whole))
+  tab.bounding_boxes(css(parts)).all(box => {
+    frame.x <= box.x < box.x + box.width <= frame.x + frame.width
+      and frame.y <= box.y < box.y + box.height <= frame.y + frame.height
+  })
+}
+
+test "in any window, a loss's notice shows whole, and clear of the bill, the price and his face" {
+  set_time_limit(120s)
+  tab = open_page()
+  (date, causes) = each((21, 2), (24, 2), (24, 3))
+  if date == 24 {
+    choose_day(tab, 24)
+    tab.click("Show me a way")
+    for _ in 0..10 { tab.press_in(handle("Lever"), "up") }
+    if causes == 3 { toggle(tab, ["Hat stand 1", "Hat stand 2"]) }
+  }
+
+  for label in ["Hurry", "Start the ticker"] { tab.click(label) }
+  expect notice_at_the_end(tab).size == 2 + causes
+  for window in windows + [(390, 844)] {
+    tab.resize(window.0, window.1)
+    expect is_within(tab, ".notice :is(svg, p, button)", ".notice")
+    expect is_within(tab, ".notice", if window.0 > 640 { ".stage" } else { ".ring" })
+    expect not tab.bounding_box(css(".notice")).overlaps(tab.bounding_box(css(".billing")))
+
+    price = if window.0 > 960 { ".reading .ruinous" } else { ".last-price .ruinous" }
+    expect_in_view(tab, window, [".stage", price])
+
+    // The smallest phone has to scroll to the foot of the notice.
+    if window.0 > 320 { expect_in_view(tab, window, [".face", price, ".notice"]) }
+  }
+}
+
+test "in any window, the bill has room for the longest warning, and no mark touches another hook" {
+  set_time_limit(120s)
+  tab = open_page()
+  choose_day(tab, 24)
+  toggle(tab, ["Ceiling fan 1", "Ceiling fan 2"])
+  expect bill(tab)[0] == "Ceiling fan 2 is overloaded"
+
+  // This is as near to that fan as a piece can be.
+  for _ in 0..9 { tab.press_in(handle("Pulley 2"), "right") }
+  for _ in 0..8 { tab.press_in(handle("Pulley 2"), "up") }
+  for window in windows {
+    tab.resize(window.0, window.1)
+    expect is_within(tab, ".caution, .billing svg, .wanted", ".billing")
+    parts = tab.bounding_boxes(css(".caution, .billing svg, .wanted, .mark, .free-hook"))
+    for at, part in parts { expect not parts[..at].any(other => other.overlaps(part)) }
+  }
 }

@@ -56,7 +56,8 @@ test "the panel follows his lunch and his reading, and both stop when he does" {
   expect tab.texts(css(".fare [aria-current=true]")) == ["Soup"]
 
   wait(20s)
-  expect tab.texts(css(".reading li")).last() == "NY.CENTRAL 43" and tab.count(css(".ruinous")) == 1
+  expect tab.texts(css(".reading li")).last() == "NY.CENTRAL 43"
+    and tab.count(css(".wings .ruinous")) == 1
   expect tab.texts(css("h3 small")) == ["9 s to go", "0 good prices to come"]
   expect tab.texts(css(".fare [aria-current=true]")) == ["Chop"]
   expect tab.attribute(css(".fare [aria-current=true] .fill"), "style") == "width: 40%;"
