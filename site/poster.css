@@ -168,6 +168,11 @@
   .last-price { display: flex }
 }
 
+/* Here a win's notice would otherwise hang over the last price. */
+@media (min-width: 641px) and (max-width: 960px) {
+  .notice.won { top: 4cqw; left: 6cqw; width: 63cqw; font-size: clamp(0.9rem, 2.2cqw, 1.1rem) }
+}
+
 @media (max-width: 640px) {
   .poster { padding: 8px 4px 16px; border: 0; box-shadow: none }
   .tickets { gap: 2px }

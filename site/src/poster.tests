@@ -270,3 +270,15 @@ test "in any window, the bill has room for the longest warning, and no mark touc
     for at, part in parts { expect not parts[..at].any(other => other.overlaps(part)) }
   }
 }
+
+test "a win's notice doesn't cover the last price either" {
+  set_time_limit(120s)
+  tab = open_page()
+  choose_day(tab, each(23, 29))  // One has the longest button, and the other the most words.
+  for label in ["Show me a way", "Hurry", "Start the ticker"] { tab.click(label) }
+  expect notice_at_the_end(tab)[0] == "Uninformed"
+  for window in windows.filter(((width, _)) => width <= 960) {
+    tab.resize(window.0, window.1)
+    expect_in_view(tab, window, [".last-price", ".notice"])
+  }
+}
