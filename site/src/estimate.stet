@@ -16,6 +16,15 @@ pub data Burden { index: Int, load: Int, wound: Int?, mark: Mark? }
 pub data Estimate { burdens: List<Burden>, room: Int }
 
 pub fn Estimate.new(day: Day, rig: Rig) -> Estimate {
+  // Just the threaded pieces have a burden, and so no other has a mark.
+  claim result.burdens.map(burden => burden.index) == rig.route
+  claim every burden in result.burdens {
+    kind = rig.pieces[burden.index].kind
+    (burden.mark == :overloaded) == (burden.load > kind.bears * yard)
+      and (burden.wound is not none) == (kind is :drum | :clerk)
+      and 0 <= (burden.wound else 0) <= 10 * yard
+  }
+
   plan = Plan(rig)
   var burdens = List<Burden>()
   for turn, index in rig.route {
@@ -58,7 +67,25 @@ fn winding(day: Day, kind: Kind, before: Span, after: Span) -> Int? {
   min(wanted, fullest_coil)
 }
 
-// These round for showing, and never in the rig's favor.
-pub fn Burden.load_in_tenths(self) -> Int { @load.ceil_div(yard / 10) }
-pub fn Burden.wound_in_tenths(self) -> Int? { (try @wound).floor_div(yard / 10) }
-pub fn Estimate.room_in_yards(self) -> Int { @room.floor_div(yard) }
+// These round for showing, and never in the rig's favor. So a load reads as more than a piece bears
+// just when it is, and the room as less than is wanted just when it is.
+pub fn Burden.load_in_tenths(self) -> Int {
+  claim (result - 1) * yard < @load * 10 <= result * yard
+
+  @load.ceil_div(yard / 10)
+}
+
+pub fn Burden.wound_in_tenths(self) -> Int? {
+  claim match @wound {
+    some(wound) => result is some(tenths) and tenths * yard <= wound * 10 < (tenths + 1) * yard
+    none => result is none
+  }
+
+  (try @wound).floor_div(yard / 10)
+}
+
+pub fn Estimate.room_in_yards(self) -> Int {
+  claim result * yard <= @room < (result + 1) * yard
+
+  @room.floor_div(yard)
+}

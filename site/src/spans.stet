@@ -59,8 +59,8 @@ pub fn spans_along(props: [Prop], route: [Int]) -> List<Span> {
   spans
 }
 
-// A rig's spans once all its loops have gathered, if nothing gives way. `unsunk` has the same loops,
-// with every lamp still where it was hung.
+// A rig's spans once all its loops have gathered, if nothing gives way. `unsunk` has the same
+// loops, with every lamp still where it was hung.
 pub data Plan { spans: List<Span>, unsunk: List<Span> }
 
 pub fn Plan.new(rig: Rig) -> Plan {
