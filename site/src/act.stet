@@ -59,7 +59,7 @@ pub proof fn every_act_ends(act: Act) {
 
 pub fn Act.new(day: Day, rig: Rig) -> Act {
   claim result.day() == day and result.rig == rig and result.verdict is none
-  claim result.machine.route == rig.route
+  claim result.machine.route == rig.route and result.machine.is_newly_strung(rig)
   claim result.machine.tick == 0 and result.machine.props.size == rig.pieces.size
 
   machine = Contraption(rig, day.news())
@@ -105,6 +105,11 @@ pub fn Act.step(edit self) {
   claim @machine.tape.printed() >= old @machine.tape.printed()
   claim @machine.tape.delivered() >= old @machine.tape.delivered()
   claim old @verdict is none or @verdict == old @verdict
+  claim if old @verdict is none { @machine.can_follow(old @machine) }
+  claim if old @verdict is none {
+    every index, prop in @machine.props { prop.kind == (old @machine).props[index].kind }
+  }
+
   claim if old @verdict is none and @verdict is some(verdict) {
     verdict.is_won == not @broker.is_stopped()
       and verdict.tick == @machine.tick

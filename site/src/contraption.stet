@@ -4,7 +4,7 @@ import ./days { most_tape, most_ticks }
 import ./geometry { Point }
 import ./prop { Prop, fullest_coil, lamp_drop, lamp_trigger, patience, sweep_ticks }
 import ./rig { Rig, most_pieces, office_fills_up }
-import ./spans { Span, longest_span, spans_along }
+import ./spans { Span, longest_span, props_of, spans_along }
 import ./tape { Tape, inch, yard }
 
 // Slack that nothing holds back is hauled toward the broker by this much in a tick.
@@ -56,19 +56,28 @@ pub spec fn Contraption.capacity(self) -> Int {
 pub fn span_stretch(turn: Int) -> Int { 2 * turn }
 pub fn coil_stretch(turn: Int) -> Int { 2 * turn + 1 }
 
+pub spec fn Contraption.is_newly_strung(self, rig: Rig) -> Bool {
+  @props.size == rig.pieces.size
+    and (every index, prop in @props { prop.kind == rig.pieces[index].kind })
+    and identical(@spans, spans_along(props_of(rig), rig.route))
+    and every turn, span in @spans { @hanging(turn) <= span.taut }
+}
+
 // Threads a rig tautly with the tape that's been printed, as far as that goes. Any that's left over
 // has been through the broker's hand.
 pub fn Contraption.new(rig: Rig, printed: Int) -> Contraption {
   require printed >= 0
   claim result.tape.printed() == printed and result.tick == 0
   claim result.route == rig.route and result.props.size == rig.pieces.size
+  claim result.is_newly_strung(rig)
   claim result.collapse == 0 and result.capacity() <= (2 * rig.pieces.size + 1) * longest_span
 
-  props = rig.pieces.map(piece => Prop(piece))
+  props = props_of(rig)
   spans = spans_along(props, rig.route)
   var tape = Tape(printed, 2 * rig.route.size + 1)
   for stretch in 0..tape.stretches() {
     invariant every at in 0..stretch { tape.held(at) <= longest_span }
+    invariant every turn, span in spans { 2 * turn >= stretch or tape.held(2 * turn) <= span.taut }
 
     needed = if stretch % 2 == 0 { spans[stretch / 2].taut } else { 0 }
     tape.pass(stretch, max(tape.held(stretch) - needed, 0))
@@ -96,6 +105,36 @@ spec fn Contraption.is_slipping(self) -> Bool {
   @slip is some(slip) and @tick < slip.tick + slip_ticks
 }
 
+// The most that a span can hold after the next tick of lunch.
+pub spec fn Contraption.brim(self, turn: Int) -> Int {
+  require 0 <= turn < @spans.size
+
+  max(@hanging(turn), @spans[turn].room())
+}
+
+pub spec fn Contraption.has_lamp(self) -> Bool {
+  any index in @route { @props[index].kind == :lamp }
+}
+
+// What one tick of lunch can do to the loads. The estimate's marks rest on this.
+pub spec fn Contraption.can_follow(self, before: Contraption) -> Bool {
+  require @props.size == before.props.size
+
+  // A piece falls only if its two spans had room to overload it.
+  falls_are_earned = every turn, index in before.route {
+    (@route.has(index) and @props[index].fell_at is none)
+      or (before.brim(turn) + before.brim(turn + 1)) / 2 > before.props[index].kind.bears * yard
+  }
+
+  // Short of a fall, no span overfills, and only a lamp can change one.
+  spans_hold = if @route == before.route {
+    (every turn in 0..@spans.size { @hanging(turn) <= before.brim(turn) })
+      and (before.has_lamp() or identical(@spans, before.spans))
+  }
+
+  falls_are_earned and spans_hold
+}
+
 // Runs for one tick, in which the ticker prints this much.
 pub fn Contraption.run(edit self, printed: Int) {
   require printed >= 0
@@ -105,6 +144,8 @@ pub fn Contraption.run(edit self, printed: Int) {
   claim @tape.delivered() >= old @tape.delivered()
 
   claim @collapse == old @collapse
+  claim if @collapse == 0 { @can_follow(old self) }
+  claim every index, prop in @props { prop.kind == (old @props)[index].kind }
 
   // No piece of any kind outlasts its patience, except while the tape drops from another.
   claim every index in @route { @props[index].strain < patience or @is_slipping() }
@@ -156,6 +197,9 @@ fn Contraption.feed(edit self, printed: Int) {
   claim never panics
   claim @tape.printed() == old @tape.printed() + printed
   claim @tape.delivered() >= old @tape.delivered()
+  claim if @collapse == 0 {
+    every turn in 0..@spans.size { @hanging(turn) <= (old self).brim(turn) }
+  }
 
   @tape.print(printed)
   var arriving = printed
@@ -163,6 +207,11 @@ fn Contraption.feed(edit self, printed: Int) {
     invariant @tape.marks[stretch] == (old @tape).marks[stretch] + arriving and arriving >= 0
     invariant every at in stretch + 1..@tape.marks.size { @tape.marks[at] == (old @tape).marks[at] }
     invariant every at in 0..stretch { @tape.held(at) <= max((old @tape).held(at), longest_span) }
+    invariant every turn, span in @spans {
+      if @collapse == 0 and 2 * turn < stretch {
+        @tape.held(2 * turn) <= max((old @tape).held(2 * turn), span.room())
+      }
+    }
 
     held = @tape.held(stretch)
     kept = @appetite(stretch).keeps(held - arriving, arriving)
@@ -215,6 +264,9 @@ fn Contraption.work_devices(edit self) {
   claim every index, prop in @props {
     prop.strain == (old @props)[index].strain and prop.fell_at == (old @props)[index].fell_at
   }
+
+  claim every index, prop in @props { prop.kind == (old @props)[index].kind }
+  claim old @has_lamp() or identical(@spans, old @spans)
 
   for index in 0..@props.size {
     if @props[index].kind == :lever { @try_lever(index) }
@@ -272,7 +324,9 @@ fn Contraption.weigh(edit self) {
     @props[index].strain == if load > before.kind.bears * yard { before.strain + 1 } else { 0 }
   }
 
-  // `run` rests on these two.
+  // `run` rests on these.
+  claim every index, prop in @props { prop.kind == (old @props)[index].kind }
+  claim if @route == old @route { @tape == old @tape and identical(@spans, old @spans) }
   claim every index in @route { @props[index].strain < patience or @is_slipping() }
   claim every index, prop in @props {
     prop.fell_at == (old @props)[index].fell_at or prop.strain >= patience

@@ -25,6 +25,14 @@ pub fn Estimate.new(day: Day, rig: Rig) -> Estimate {
       and 0 <= (burden.wound else 0) <= 10 * yard
   }
 
+  // An unmarked piece can bear its two spans before any lamp has sunk.
+  claim every turn, burden in result.burdens {
+    spans = Plan(rig).unsunk
+    burden.mark is not none
+      or spans[turn].room() + spans[turn + 1].room()
+        <= 2 * rig.pieces[rig.route[turn]].kind.bears * yard
+  }
+
   plan = Plan(rig)
   var burdens = List<Burden>()
   for turn, index in rig.route {

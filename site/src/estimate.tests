@@ -1,11 +1,8 @@
 import random
 import ./act { Act }
+import ./forewarned { first_fall }
 import ./playbill { house_rig, opening_rig }
 import ./staging { Meddling, players_rigs, threaded }
-
-fn marks(day: Day, rig: Rig) -> List<Mark?> {
-  Estimate(day, rig).burdens.map(burden => burden.mark)
-}
 
 test "with nothing threaded, the room is the 5.76 yards across the office" {
   estimate = Estimate(:tuesday, opening_rig(:tuesday))
@@ -104,6 +101,8 @@ test "the estimate agrees with a plain model, even of a rig that's too long" (
 
 // Plays lunch as far as the first fall. Until then, no unmarked piece may so much as wobble.
 fn expect_forewarned(day: Day, rig: Rig) {
+  expect first_fall(day, rig) is :none_fell | :marked
+
   unmarked = Estimate(day, rig).burdens.filter(burden => burden.mark is none)
   var act = Act(day, rig)
   while act.verdict is none and act.machine.route == rig.route {
@@ -114,6 +113,9 @@ fn expect_forewarned(day: Day, rig: Rig) {
     }
   }
 }
+
+expect first_fall(:monday, opening_rig(:monday)) == :marked
+expect first_fall(:black_tuesday, house_rig(:black_tuesday)) == :none_fell
 
 test "the first piece to give way during lunch was marked" (changes: List<Meddling>, seed: u32) {
   set_time_limit(120s)

@@ -45,6 +45,10 @@ pub fn Rig.arranged(pieces: [Piece]) -> Rig? {
 
 pub fn Rig.kinds(self) -> List<Kind> { @pieces.map(piece => piece.kind) }
 
+pub spec fn Rig.has_lamp(self) -> Bool {
+  any index in @route { @pieces[index].kind == :lamp }
+}
+
 // Moves a piece as near to a spot as it can go. It stays put if another is in the way there.
 pub fn Rig.move(edit self, index: Int, x: Int, y: Int) {
   require 0 <= index < @pieces.size

@@ -59,14 +59,22 @@ pub fn spans_along(props: [Prop], route: [Int]) -> List<Span> {
   spans
 }
 
+// A rig's furniture as the act begins.
+pub fn props_of(rig: Rig) -> List<Prop> { rig.pieces.map(piece => Prop(piece)) }
+
 // A rig's spans once all its loops have gathered, if nothing gives way. `unsunk` has the same
 // loops, with every lamp still where it was hung.
 pub data Plan { spans: List<Span>, unsunk: List<Span> }
 
 pub fn Plan.new(rig: Rig) -> Plan {
-  var props = rig.pieces.map(piece => Prop(piece))
+  claim result.spans.size == result.unsunk.size == rig.route.size + 1
+  claim rig.has_lamp() or identical(result.unsunk, spans_along(props_of(rig), rig.route))
+
+  var props = props_of(rig)
   var unsunk = copy props
   for turn, index in rig.route {
+    invariant rig.has_lamp() or (identical(unsunk, props_of(rig)) and identical(props, unsunk))
+
     if props[index].kind != :lamp { continue }
     before = spans_along(props, rig.route)[turn]
     if before.full - before.taut >= lamp_trigger {
