@@ -62,9 +62,13 @@ Only what's shown is rounded: loads up to a tenth, windings down to a tenth, and
 | The same rig always runs the same way | Extra ticks change nothing once it's over (act.stet). The compiler checks that a tick uses no clock (act.stet), and that the page uses no random numbers (app.stet). | That a collapsing rig ends in the same picture at two frame rates, and when hurried. That hiding the tab pauses an act, and that rigging in another tab doesn't alter it. |
 | Every day can be won with the furniture provided | Each day has a rig that wins, that the morning's tape is enough for, and that can be reached by moving and threading the day's furniture. The compiler plays all seven (playbill.stet). A saved rig is used only if it has just that furniture (book.stet). | That those rigs win on the page, and that the ticker won't start on a rig that's too long. |
 | Each day has a faster ticker and a longer lunch | All of it (days.stet). | |
+| The first piece to give way during lunch was marked | All of it, for any rig with no lamp threaded. With a lamp, it's proved so long as no span ever has more room than it has in the estimate with no lamp sunk (forewarned.stet). | On generated rigs, that lamps keep to that, and that no unmarked piece even wobbles before the first fall. That the page shows the marks. |
+| Every loss is given a cause | A lost act has at least one cause, and no other has any (patter.stet). | That they're the right ones, in order, and that the notice shows them. |
 | His expression never changes | Nothing, since no claim can say what a view draws. | That his face has no parameters and reads no state. In each second of a win and of a loss, that every feature keeps its outline, class, place and size, and that only hooks are drawn after it. That Chromium styles and paints it the same throughout (test/face.mjs). |
 
 It's also proved that a rig keeps its pieces in bounds and their hooks apart, and threads none twice (rig.stet). A saved rig is checked against those rules at run time, as it's read. A move goes to the nearest spot that's allowed unless another piece is in the way there, and threading or unthreading one piece leaves the others in order (furniture.stet, rig.stet).
+
+Of the estimate, it's proved that just the threaded pieces are estimated, that one is marked overloaded exactly when its estimated load is more than it bears, that only drums and clerks wind, and at most ten yards, and that each figure is rounded as above (estimate.stet). The loads, windings and room themselves, and just which pieces are doubtful, are only tested, against a plain model on generated rigs. That the rows, the bill and the notices fit is tested in eight windows.
 
 After Reset, Show me a way or My rig, the rig that was on stage is still there or is offered by one of the three, and only a player's own rig is ever put aside (day_rigs.stet). Saving a day's rigs replaces only those that it's told were there. A win with the house's rig or the opening one changes nothing that's saved, any other leaves a record, and none lowers a record or touches another day's (book.stet). That the page passes those the right values, that they outlast a reload, and what Undo does, are only tested, partly on generated steps in two tabs.
 
@@ -80,7 +84,7 @@ The compiler notes that `winnable_days` is slow to work out. That's the proof th
 
 All of it is in site/src, but for the scripts in test/.
 
-- **The rules** have no vars or views. `tape` keeps the account, `rig` is what the player builds, `contraption` runs tape through it, and `act` races that against the lunch. `ribbon` works out where each yard is, and `grip` is one gesture. `day_rigs` puts a rig aside, and `book` is what's saved. `days` and `playbill` have the levels, and `bulk` is only a proof.
+- **The rules** have no vars or views. `tape` keeps the account, `rig` is what the player builds, `contraption` runs tape through it, and `act` races that against the lunch. `estimate` says what a rig can hold, `ribbon` works out where each yard is, and `grip` is one gesture. `day_rigs` puts a rig aside, and `book` is what's saved. `days` and `playbill` have the levels, and `bulk` and `forewarned` are only proofs.
 - **The state** is in `rigging` and `show`.
 - **The views** start at `app`, and the drawings are in art/.
 
