@@ -21,13 +21,23 @@ The foot of the poster says what each piece does. Falling tape tips a lever only
 
 **Reset** sets up the day's opening rig, and **Show me a way** sets up the house's, which wins. A rig is your own unless it's exactly one of those two, in every place and turn. Any difference, however small, makes it yours, so the house's rig with one piece nudged counts as your own.
 
-Whenever Reset, Show me a way or **My rig** replaces your own rig, that rig is put aside and saved. Each day keeps only the latest. My rig brings it back, and is disabled when nothing is put aside or the same rig is on stage. So after any one press, the rig that you had is one press away, even after a reload. Undo takes back a press whole: both the rig on stage and the one put aside.
+Whenever Reset, Show me a way or **My rig** replaces your own rig, that rig is put aside and saved. Each day keeps only the latest. My rig brings it back, and is disabled when nothing is put aside or the same rig is on stage. So after a press of any of those three, the rig that you had is one press away, even after a reload. Undo takes back a press whole: both the rig on stage and the one put aside.
 
 A win earns a star and a record only if the act began with your own rig. After a win with the house's, the notice says so. Records that are already saved stay, however they were won.
 
 Rigs and records are kept in the browser, and shared by its tabs. Each day has its own Undo. A tab that has slept through another's change to the day's rig drops its own next change, and shows the newer rig.
 
 A saved rig that breaks a rule costs only itself. If it was on stage, its day has the opening rig again, and if it was put aside, nothing is. All the other rigs and every record stay. A save that can't be read at all starts afresh.
+
+## Hints
+
+**Hint** gives away one piece of the house's rig. It takes the first piece in the house's running order that isn't yet both in the house's place and at the house's turn, moves it there, and threads it at that turn. The other threaded pieces keep their order. The lever comes last, and is only moved. Pieces go by name, so Hat stand 1 goes where the house has Hat stand 1. Hint is disabled while the house's rig is on stage.
+
+The day's introduction then gives way to a sentence, such as "The management has placed Hat stand 1.", which a screen reader announces. The introduction comes back when the rig next changes in any other way, the day changes, the ticker starts or the page is reloaded. A drag that's abandoned is no change.
+
+A hint is a change like your own. It's saved, other tabs see it, the estimate follows it, it may leave the tape too short, and one Undo takes it back. It puts no rig aside. A hinted rig is your own, and can earn a star, until it's exactly the house's.
+
+**If another piece is in the way,** the hint changes nothing, since no two pieces may overlap and a hint may move only one. It says so, as in "The management cannot place Hat stand 1 while Pulley is in the way." If several are, it names the first in the house's order. Move that piece, and press Hint again. Such a press leaves nothing for Undo to take back.
 
 ## The estimate
 
