@@ -11,6 +11,11 @@ pub fn place_of(tab: BrowserTab, name: Str) -> Text {
 // Returns the number on each piece's hook, which is blank for one that isn't threaded.
 pub fn turns(tab: BrowserTab) -> List<Text> { tab.texts(css(".handle")) }
 
+pub fn running_order(tab: BrowserTab) -> List<Text> { tab.texts(css(".stop span")) }
+
+// Returns each row's load, mark and winding.
+pub fn figures(tab: BrowserTab) -> List<Text> { tab.texts(css(".stop small")) }
+
 // Returns the bill's boast or warning, and its yards.
 pub fn bill(tab: BrowserTab) -> List<Text> { tab.texts(css(".boast, .billing strong")) }
 

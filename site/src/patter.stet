@@ -3,6 +3,7 @@ import ./act { Act, Verdict }
 import ./days { Day, ticks_a_second }
 import ./estimate { Estimate, Mark }
 import ./furniture { Kind }
+import ./hint { Hint }
 import ./lunch { course_at }
 import ./quotes { quote_at }
 import ./rig { Rig }
@@ -16,6 +17,12 @@ pub table introduction(day: Day) -> Str {
   :friday         => "A lamp sinks under the loop before it, and lowers the next loop into place. One can bring on another."
   :black_monday   => "The hat stands have been sold to meet a margin call. The management regrets nothing."
   :black_tuesday  => "Sixteen million shares, and the entire company in one ring. Positively his last lunch."
+}
+
+pub fn announcement(hint: Hint) -> Text {
+  name = hint.rig.name_of(hint.index)
+  obstacle = hint.obstacle else return "The management has placed {name}."
+  "The management cannot place {name} while {hint.rig.name_of(obstacle)} is in the way."
 }
 
 pub table talent(kind: Kind) -> Str {

@@ -8,6 +8,8 @@ import ./days { Day }
 import ./estimate { Estimate }
 import ./geometry { Point }
 import ./grip { Grip }
+import ./hint { Hint, next_hint }
+import ./playbill { house_rig }
 import ./rig { Rig }
 
 // This tab's changes to one day's rigs, and what they led to.
@@ -19,6 +21,7 @@ live book =
 pub var day = @book.value.last_day
 pub var gesture: Grip? = none
 var trails = Map<Day, Trail>()
+var last_hint: Hint? = none
 
 live rigs = @book.value.rigs_for(@day)
 live settled = @rigs.on_stage
@@ -28,9 +31,14 @@ pub live is_too_long = @rig.length() > @day.news()
 pub live estimate = Estimate(@day, @rig)
 pub live can_bring_back = @rigs.aside is some(aside) and aside != @settled
 pub live can_undo = @trails.get(@day) is some(trail) and trail.history.can_undo()
+pub live can_hint = @settled != house_rig(@day)
+
+// A drag hides the hint as soon as it alters the rig, but may yet be abandoned.
+pub live shown_hint = if @last_hint?.rig == @rig { @last_hint } else { none }
 
 pub fn turn_to(chosen: Day) {
   let_go()
+  forget_hint()
   @day = chosen
   @book.change(it => it.last_day = chosen)
 }
@@ -38,6 +46,7 @@ pub fn turn_to(chosen: Day) {
 // Once another tab has changed a rig, a drag or an Undo of the old one would erase its work.
 fn catch_up() {
   if @gesture is some(grip) and grip.before != @settled { let_go() }
+  if @last_hint?.rig != @settled { forget_hint() }
   saved = @book.value
   @trails.retain((rigged, trail) => trail.end == saved.rigs_for(rigged))
 }
@@ -47,7 +56,8 @@ pub fn record_win(played: Rig, yards: Int) {
   @book.change(it => it.record_win(today, played, yards))
 }
 
-fn change(make_change: fn(edit DayRigs)) {
+// Returns false if the change was dropped, because another tab had changed the rig.
+fn change(make_change: fn(edit DayRigs)) -> ignorable Bool {
   let_go()
 
   // A tab that was asleep may have missed a rig's being put aside. That needn't cost it this
@@ -58,15 +68,18 @@ fn change(make_change: fn(edit DayRigs)) {
 
   var next = before
   make_change(edit next)
-  if next == before or not save(before, next) { return }
+  if next == before { return seen == @settled }
+  if not save(before, next) { return false }
 
   edit trail = @trails.get_or_insert(@day, Trail { history: History.new(), end: next })
   trail.history.record(before)
   trail.end = next
+  true
 }
 
 // Returns false if another tab has changed the day's rigs meanwhile.
 fn save(seen: DayRigs, next: DayRigs) -> Bool {
+  forget_hint()
   today = @day
   @book.change(it => it.replace_rigs(today, seen, next))
 }
@@ -78,6 +91,13 @@ pub fn thread(index: Int, turn: Int) { change(it => it.on_stage.thread(index, tu
 pub fn nudge(index: Int, right: Int, down: Int) {
   change(it => it.on_stage.nudge(index, right, down))
 }
+
+pub fn give_hint() {
+  hint = next_hint(@settled, house_rig(@day)) else return
+  if change(it => it.on_stage = hint.rig) { @last_hint = hint }
+}
+
+pub fn forget_hint() { @last_hint = none }
 
 pub fn undo() {
   let_go()

@@ -20,7 +20,9 @@ live pace = if @is_hurried and @act.verdict is none { 4 } else { 1 }
 
 fn start() {
   rigging.let_go()
-  if not rigging.is_too_long { @performance = Act(rigging.day, rigging.rig) }
+  if rigging.is_too_long { return }
+  rigging.forget_hint()
+  @performance = Act(rigging.day, rigging.rig)
 }
 
 pub fn stop() { @performance = none }

@@ -254,8 +254,10 @@ test "every change is kept, and can be undone until another tab changes that day
   }
 }
 
+// Hint changes a rig as the player would, and doesn't replace it.
 fn rig_buttons(tab: BrowserTab) -> List<Text> {
-  tab.texts(css(".tools button:enabled:not([aria-pressed])")).filter(label => label != "Undo")
+  labels = tab.texts(css(".tools button:enabled:not([aria-pressed])"))
+  labels.filter(label => label != "Undo" and label != "Hint")
 }
 
 fn is_one_press_away(tab: BrowserTab, wanted: Picture) -> Bool {

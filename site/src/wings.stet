@@ -26,7 +26,7 @@ pub view Wings() {
       if show.is_rigging { "Start the ticker" } else { "Back to the rigging" }
     </button>
     if show.is_rigging {
-      <p class="introduction">{patter.introduction(@day)}</p>
+      <Introduction/>
       <TapeLeft/>
       <RunningOrder/>
     } else {
@@ -35,6 +35,16 @@ pub view Wings() {
     }
     <Tools/>
   </aside>
+}
+
+view Introduction() {
+  <p class="introduction">
+    // A screen reader announces each hint, but not the introduction's return.
+    <span aria-live="polite" aria-atomic="true">
+      if rigging.shown_hint is some(hint) { {patter.announcement(hint)} }
+    </span>
+    if rigging.shown_hint is none { {patter.introduction(rigging.day)} }
+  </p>
 }
 
 view TapeLeft() {
@@ -102,10 +112,11 @@ view Tools() {
       <div class="choices">
         <button on.click={rigging.bring_on(:opening)}>"Reset"</button>
         <button on.click={rigging.bring_on(:house)}>"Show me a way"</button>
-        <button disabled={not rigging.can_bring_back} on.click={rigging.bring_on(:own)}>
-          "My rig"
-        </button>
+        <button disabled={not rigging.can_hint} on.click={rigging.give_hint()}>"Hint"</button>
       </div>
+      <button disabled={not rigging.can_bring_back} on.click={rigging.bring_on(:own)}>
+        "My rig"
+      </button>
       <button disabled={not rigging.can_undo} on.click={rigging.undo()}>"Undo"</button>
     }
     <button aria-pressed={show.is_hurried} on.click={show.toggle_hurry()}>"Hurry"</button>

@@ -1,5 +1,5 @@
 import test_tabs { BrowserTab, css, wait }
-import ./audience { bill, choose_day, open_page, place_of, point_in_room, toggle, turns, windows }
+import ./audience { bill, choose_day, figures, open_page, place_of, point_in_room, running_order, toggle, turns, windows }
 
 with test_tabs
 
@@ -14,8 +14,6 @@ test "the tape that's left goes down as it's threaded, until there's too little"
   toggle(tab, ["Hat stand 2", "Hat stand 1"])
   expect tab.texts(css(".tape-left")) == ["2.9 yards of tape too few"]
 }
-
-fn figures(tab: BrowserTab) -> List<Text> { tab.texts(css(".stop small")) }
 
 test "dragging a row of the running order threads the tape that way" {
   tab = open_page()
@@ -93,8 +91,6 @@ test "a player's own rig outlasts Show me a way or Reset, and a reload" {
   expect turns(tab) == ["1", "", "2"]
 }
 
-fn running_order(tab: BrowserTab) -> List<Text> { tab.texts(css(".stop span")) }
-
 test "My rig brings back the day's own rig, which the house's and the opening one never displace" {
   tab = open_page()
   expect tab.is_disabled("My rig")
@@ -152,7 +148,7 @@ test "in any window, the panel has room for all its buttons, and nothing in it o
   for (width, height) in windows {
     tab.resize(width, height)
     expect tab.texts(css(".tools button"))
-      == ["Reset", "Show me a way", "My rig", "Undo", "Hurry", "Sound"]
+      == ["Reset", "Show me a way", "Hint", "My rig", "Undo", "Hurry", "Sound"]
     expect not tab.overflows_horizontally(css("html, .tools, .tools *"))
 
     panel = tab.bounding_box(css(".wings"))
