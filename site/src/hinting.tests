@@ -1,6 +1,9 @@
 // Hints, as they're given on the page.
 import test_tabs { BrowserTab, css, wait }
-import ./audience { bill, choose_day, figures, handle, open_page, place_of, running_order, toggle }
+import ./audience {
+  bill, choose_day, figures, handle, open_page, place_of, point_in_room, running_order, toggle,
+  turns,
+}
 import ./days { Day }
 import ./patter { introduction }
 
@@ -142,4 +145,143 @@ test "a hint says which piece is in the way, and changes nothing until that's mo
   tab.click("Hint")
   expect_sentence(tab, "The management has placed Hat stand 1.")
   expect places(tab) == ["translate(300 310)", as_found[1], "translate(360 310)"]
+}
+
+const first_sentence = "The management has placed Hat stand 1."
+
+test "the sentence doesn't return with the hinted rig, the day or the rigging" {
+  (tab, other) = (open_page(), open_page())
+  tab.click("Hint")
+  match each(0..5) {
+    0 => toggle(tab, ["Pulley", "Pulley"])
+    1 => toggle(other, ["Pulley", "Pulley"])
+    2 => for label in ["Reset", "Undo"] { tab.click(label) }
+    3 => for date in [22, 21] { choose_day(tab, date) }
+    else => for _ in 0..2 { tab.click(css("#start")) }
+  }
+
+  expect place_of(tab, "Hat stand 1") == "translate(300 310)" and turns(tab) == ["1", "", ""]
+  expect_introduction(tab, :monday)
+}
+
+test "the sentence stays through whatever leaves the rig, the day and the ticker alone" {
+  (tab, other) = (open_page(), open_page())
+  toggle(tab, ["Hat stand 2", "Pulley"])
+  tab.click("Hint")
+
+  // The tape is too short to start on, and a hat stand can't be raised.
+  tab.press("s")
+  tab.press_in(handle("Hat stand 1"), "up")
+  tab.click("Hurry")
+  choose_day(tab, 21)
+  choose_day(other, 22)
+  other.click("Hint")
+  expect_sentence(tab, first_sentence)
+}
+
+test "a drag brings back the introduction, unless it's abandoned" {
+  tab = open_page()
+  tab.click("Hint")
+  point_in_room(tab, 560, 110)
+  tab.pointer_down()
+  expect_sentence(tab, first_sentence)
+  point_in_room(tab, 560, 210)
+  expect_introduction(tab, :monday)
+
+  is_abandoned = each(true, false)
+  if is_abandoned { tab.press("escape") }
+  tab.pointer_up()
+  if is_abandoned {
+    expect_sentence(tab, first_sentence)
+  } else {
+    expect_introduction(tab, :monday)
+  }
+}
+
+test "a tab that slept through another's change drops its hint, and doesn't say that it gave one" {
+  tab = open_page()
+  elsewhere = test_tabs.open_tab("/", browser: "elsewhere")
+  elsewhere.click(each("Hint", "Show me a way"))
+  missed = elsewhere.stored(:local, "uninformed-broker")
+  tab.store(:local, "uninformed-broker", missed, is_heard: false)
+
+  tab.click("Hint")
+  expect tab.stored(:local, "uninformed-broker") == missed and tab.is_disabled("Undo")
+  expect places(tab) == places(elsewhere) and turns(tab) == turns(elsewhere)
+  expect_introduction(tab, :monday)
+}
+
+test "the keys go on working when the last hint disables the button that has the focus" {
+  tab = open_page()
+
+  // Asking for a box runs this in Chromium, which has its own ways with a disabled button.
+  expect tab.bounding_box("Hint").width > 0.0
+  tab.focus("Hint")
+  for _ in 0..3 { tab.press("enter") }
+  expect tab.is_disabled("Hint")
+  tab.press("ctrl+z")
+  expect turns(tab) == ["1", "2", ""] and tab.is_enabled("Hint")
+}
+
+// Hints come up more often than the rest, so that some runs get as far as the house's rig.
+type Deed = hint | two_hints | thread | move | undo | reset
+type Deeds = List<(Bool, Deed)> where it.size <= 5
+
+// Each piece's place, and its turn.
+fn picture(tab: BrowserTab) -> List<(Text, Text)> {
+  (stood, numbers) = (places(tab), turns(tab))
+  List.filled_by(3, at => (stood[at], numbers[at]))
+}
+
+const mondays_house: List<(Text, Text)> = [
+  ("translate(300 310)", "1"), ("translate(560 80)", "2"), ("translate(810 310)", "3"),
+]
+
+test "in two tabs, a hint shows in both, and its sentence only where it was the last change" (
+  deeds: Deeds,
+) {
+  set_time_limit(120s)
+  pages = [open_page(), open_page()]
+  var rig = picture(pages[0]), said: (Int, Text)? = none
+  for (is_second, deed) in deeds {
+    seat = if is_second { 1 } else { 0 }
+    tab = pages[seat]
+    match deed {
+      :hint | :two_hints => for _ in 0..(if deed == :hint { 1 } else { 2 }) {
+        next =
+          List.filled_by(3, at => at).first_where(at => rig[at] != mondays_house[at]) else break
+        for label in ["Hint", "Undo"] { tab.click(label) }
+        expect picture(tab) == rig
+
+        tab.click("Hint")
+        hinted = picture(tab)
+        for at in 0..3 {
+          expect if at == next {
+            hinted[at] == mondays_house[at]
+          } else {
+            hinted[at].0 == rig[at].0
+          }
+        }
+
+        rig = hinted
+        said = (seat, "The management has placed {mondays_pieces[next]}.")
+      }
+      :thread => toggle(tab, ["Hat stand 2"])
+      :move => tab.press_in(handle("Pulley"), "down")
+      :undo => tab.press("ctrl+z")
+      :reset => tab.click("Reset")
+    }
+
+    if picture(tab) != rig { said = none }
+    rig = picture(tab)
+    expect picture(pages[1 - seat]) == rig
+    for at, page in pages {
+      expect page.is_disabled("Hint") == (rig == mondays_house)
+      if said is some((hinter, sentence)) and hinter == at {
+        expect_sentence(page, sentence)
+      } else {
+        expect_introduction(page, :monday)
+      }
+    }
+  }
 }
