@@ -81,6 +81,16 @@
   .order .sortable-handle { height: 24px; min-height: 0; padding-block: 3px }
 }
 
+/* Beside a small stage it's all closer set, and ends above the window's foot. The panel begins at
+   most 161px down, and 484px is enough for the longest running order under two lines of a hint. */
+@media (min-width: 961px) and (max-height: 780px), (min-width: 961px) and (max-width: 1240px) {
+  .wings { gap: 6px; min-height: 484px; max-height: calc(100dvh - 166px) }
+  .wings .terms { margin-bottom: 0 }
+  .wings > #start { min-height: 2.25rem }
+  .order .sortable-handle { height: 22px; padding-block: 2px }
+  .tools button { height: 28px; min-height: 0; padding-block: 0 }
+}
+
 @media (max-width: 960px) {
   .wings { min-height: 0; padding: 12px 8px 0; contain: none }
   .wings > .primary, .tape-left { order: -1 }

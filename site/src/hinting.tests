@@ -2,7 +2,7 @@
 import test_tabs { BrowserTab, css, wait }
 import ./audience {
   bill, choose_day, figures, handle, open_page, place_of, point_in_room, running_order, toggle,
-  turns,
+  turns, windows,
 }
 import ./days { Day }
 import ./patter { introduction }
@@ -283,5 +283,47 @@ test "in two tabs, a hint shows in both, and its sentence only where it was the 
         expect_introduction(page, :monday)
       }
     }
+  }
+}
+
+// Leaves all ten of Black Tuesday's rows threaded, under a short sentence or the longest.
+fn hint_on_black_tuesday(tab: BrowserTab, is_blocked: Bool) {
+  choose_day(tab, 29)
+  tab.click("Show me a way")
+  if is_blocked {
+    for _ in 0..13 { tab.press_in(handle("Ceiling fan 1"), "up") }
+    for _ in 0..33 { tab.press_in(handle("Ceiling fan 2"), "left") }
+  } else {
+    toggle(tab, ["Drum 2"])
+  }
+
+  tab.click("Hint")
+  expect_sentence(
+    tab,
+    if is_blocked {
+      "The management cannot place Ceiling fan 1 while Ceiling fan 2 is in the way."
+    } else {
+      "The management has placed Drum 2."
+    },
+  )
+}
+
+test "in any window, the sentence, all ten rows and all the buttons fit" {
+  set_time_limit(120s)
+  tab = open_page()
+  hint_on_black_tuesday(tab, each(false, true))
+  for (width, height) in windows + [(390, 844)] {
+    tab.resize(width, height)
+    expect not tab.overflows_horizontally(css("html, .introduction, .order, .tools, .tools *"))
+
+    parts = tab.bounding_boxes(css(".introduction, .order li, .tools button"))
+    expect parts.size == 1 + 10 + 7
+    for at, part in parts { expect not parts[..at].any(other => other.overlaps(part)) }
+    (order, last_row) = (tab.bounding_box(css(".order")), parts[10])
+    expect last_row.y + last_row.height <= order.y + order.height
+
+    // Beside the stage they need no scrolling, and under it they're on the screen together.
+    top = if width > 960 { tab.bounding_box(css("html")).y } else { parts[0].y }
+    expect parts.all(part => part.y + part.height - top <= F64(height))
   }
 }
