@@ -1,4 +1,5 @@
 // Hints, as they're given on the page.
+import random
 import test_tabs { BrowserTab, css, wait }
 import ./audience {
   bill, choose_day, figures, handle, open_page, place_of, point_in_room, running_order, toggle,
@@ -225,7 +226,6 @@ test "the keys go on working when the last hint disables the button that has the
 
 // Hints come up more often than the rest, so that some runs get as far as the house's rig.
 type Deed = hint | two_hints | thread | move | undo | reset
-type Deeds = List<(Bool, Deed)> where it.size <= 5
 
 // Each piece's place, and its turn.
 fn picture(tab: BrowserTab) -> List<(Text, Text)> {
@@ -237,14 +237,15 @@ const mondays_house: List<(Text, Text)> = [
   ("translate(300 310)", "1"), ("translate(560 80)", "2"), ("translate(810 310)", "3"),
 ]
 
-test "in two tabs, a hint shows in both, and its sentence only where it was the last change" (
-  deeds: Deeds,
-) {
+test "in two tabs, a hint shows in both, and its sentence only where it was the last change" {
   set_time_limit(120s)
   pages = [open_page(), open_page()]
   var rig = picture(pages[0]), said: (Int, Text)? = none
-  for (is_second, deed) in deeds {
-    seat = if is_second { 1 } else { 0 }
+
+  // Opening a tab is what's slow, so this takes a few long walks, and not many short ones.
+  var dice = random.new(each(1, 2, 3, 4, 5, 6, 7, 8))
+  for _ in 0..50 {
+    (seat, deed) = (dice.below(2), Deed.all[dice.below(Deed.all.size)])
     tab = pages[seat]
     match deed {
       :hint | :two_hints => for _ in 0..(if deed == :hint { 1 } else { 2 }) {
