@@ -1,5 +1,8 @@
 import test_tabs { BrowserTab, css, wait }
-import ./audience { bill, choose_day, figures, open_page, place_of, point_in_room, running_order, toggle, turns, windows }
+import ./audience {
+  bill, choose_day, figures, open_page, place_of, point_in_room, running_order, toggle, turns,
+  windows,
+}
 
 with test_tabs
 
