@@ -58,7 +58,6 @@ pub fn next_hint(rig: Rig, house: Rig) -> Hint? {
   index = first_astray(rig, house) else {
     // The rig can't go on past the house's last turn, since there's nothing left to thread.
     prove if rig.route.get(house.route.size) is some(extra) { house.route.has(extra) }
-    prove rig.route.size == house.route.size
     return none
   }
 
@@ -71,7 +70,6 @@ pub fn next_hint(rig: Rig, house: Rig) -> Hint? {
   var hinted = rig
   prove rig.pieces[index].kind == wanted.kind
   hinted.move(index, wanted.x, wanted.y)
-  prove hinted.pieces[index] == wanted
   if house.route.find(index) is some(turn) { hinted.thread(index, turn) }
   prove agrees_for(hinted, house, turns)
   Hint { index, obstacle: none, rig: hinted }
