@@ -33,7 +33,7 @@ A saved rig that breaks a rule costs only itself. If it was on stage, its day ha
 
 **Hint** gives away one piece of the house's rig. It takes the first piece in the house's running order that isn't yet both in the house's place and at the house's turn, moves it there, and threads it at that turn. The other threaded pieces keep their order. The lever comes last, and is only moved. Pieces go by name, so Hat stand 1 goes where the house has Hat stand 1. Hint is disabled while the house's rig is on stage.
 
-The day's introduction then gives way to a sentence, such as "The management has placed Hat stand 1.", which a screen reader announces. The introduction comes back when the rig next changes in any other way, the day changes, the ticker starts or the page is reloaded. A drag that's abandoned is no change.
+The day's introduction then gives way to a sentence, such as "The management has placed Hat stand 1.", which a screen reader announces. The introduction comes back when the rig next changes in any other way, the day changes, the ticker starts or the page is reloaded. A drag hides the sentence, which returns if the drag is abandoned.
 
 A hint is a change like your own. It's saved, other tabs see it, the estimate follows it, it may leave the tape too short, and one Undo takes it back. It puts no rig aside. A hinted rig is your own, and can earn a star, until it's exactly the house's.
 
@@ -82,6 +82,8 @@ Of the estimate, it's proved that just the threaded pieces are estimated, that o
 
 After Reset, Show me a way or My rig, the rig that was on stage is still there or is offered by one of the three, and only a player's own rig is ever put aside (day_rigs.stet). Saving a day's rigs replaces only those that it's told were there. A win with the house's rig or the opening one changes nothing that's saved, any other leaves a record, and none lowers a record or touches another day's (book.stet). That the page passes those the right values, that they outlast a reload, and what Undo does, are only tested, partly on generated steps in two tabs.
 
+Of a hint, it's proved that there's one for any rig but the house's, that it's about the first piece that's out of place or out of turn, and that no other piece is moved, threaded, unthreaded or put out of order. Either that piece ends in the house's place and at the house's turn, or the rig is unchanged and the piece that's blamed is too near that place (hint.stet). The sentence's wording and when it shows, that one Undo takes back one hint, and that no rig is put aside, are only tested, partly on random steps in two tabs. That the sentence, ten rows and the buttons fit is tested in nine windows. On a phone they're on the screen together once it's scrolled to them.
+
 When a damaged save can be read apart from its rigs, it's proved that all the records that were read are kept (book.stet). That no damage to a rig hinders that reading, and that the other rigs stay, are only tested, on generated damage.
 
 The proofs stop at the rules' files, so the state and the views are only tested. So are how the tape sags, what each device does, and the gestures. Generated rigs start from the house's rig, from the office as it's found, and from furniture scattered at random. Tests check when each sound is cued, but nothing checks how it sounds, or the other colors that the style sheets give.
@@ -94,7 +96,7 @@ The compiler notes that `winnable_days` is slow to work out. That's the proof th
 
 All of it is in site/src, but for the scripts in test/.
 
-- **The rules** have no vars or views. `tape` keeps the account, `rig` is what the player builds, `contraption` runs tape through it, and `act` races that against the lunch. `estimate` says what a rig can hold, `ribbon` works out where each yard is, and `grip` is one gesture. `day_rigs` puts a rig aside, and `book` is what's saved. `days` and `playbill` have the levels, and `bulk` and `forewarned` are only proofs.
+- **The rules** have no vars or views. `tape` keeps the account, `rig` is what the player builds, `contraption` runs tape through it, and `act` races that against the lunch. `estimate` says what a rig can hold, `ribbon` works out where each yard is, and `grip` is one gesture. `day_rigs` puts a rig aside, `hint` places one piece, and `book` is what's saved. `days` and `playbill` have the levels, and `bulk` and `forewarned` are only proofs.
 - **The state** is in `rigging` and `show`.
 - **The views** start at `app`, and the drawings are in art/.
 
