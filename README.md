@@ -61,32 +61,39 @@ Only what's shown is rounded: loads up to a tenth, windings down to a tenth, and
 
 ## The rules that it keeps
 
+The proofs cover the game's rules, and not the page. That the page gives the rules the right values, and draws and saves their answers, is only tested. So are how the tape sags, what each device does, and the gestures.
+
 | Rule | Proved | Only tested |
 |-|-|-|
-| The tape is one unbroken ribbon, and every printed inch is somewhere in the room | In the tape's account, each printed inch is in exactly one span, coil or heap (tape.stet, contraption.stet). None is unprinted, or comes back from his hand (act.stet). Every hook stays in the room (prop.stet). | On generated rigs, that the drawing is one joined ribbon inside the room, with each yard at its length to within half an inch, and that no span has to stretch. At the end of a win on each day, that the page draws just that ribbon. |
+| The tape is one unbroken ribbon, and every printed inch is somewhere in the room | Each printed inch is counted in exactly one span, coil or heap (tape.stet, contraption.stet). None goes back into the ticker, or comes back from his hand (act.stet). Every hook stays in the room (prop.stet). | On generated rigs, that the drawing is one joined ribbon inside the room, with each yard at its length to within half an inch, and that no span has to stretch. At the end of a win on each day, that the page draws just that ribbon. |
 | Prices arrive in order | No tape overtakes other tape (tape.stet). He reads the prices in the order printed, each when it reaches his hand, and none after the red one (broker.stet, act.stet), which is the day's only ruinous price (quotes.stet). | On each day, that every yard on the page shows its own price, and that only the ruinous one is marked red. That prices stay in the middle of their yards, and are upright on any yard that doesn't double back. That Chromium paints the ruinous one red, with its price showing, and no other (test/red.mjs). |
 | A bad enough price stops him | He's stopped exactly when the red quotation reaches his hand. A day is won only at the end of lunch, with him not yet stopped and with the yards that the bill asks for, and is never lost with that many. A verdict never changes (act.stet). | That his fork stops. |
-| Loops gather weight | Until a win's finale, a piece of any kind gives way once it has carried more than it bears for long enough, unless tape is still dropping from another. No other piece does. Its two spans and its coil all stay in the air, as one span (contraption.stet). | What each kind bears, that "long enough" is 50 ticks, and how a fall is drawn. |
+| Loops gather weight | Until a win's finale, a piece of any kind gives way once it has been weighed and found overloaded enough times in a row, unless tape is still dropping from another. No other piece does. As it falls, its two spans and its coil become one span, with no tape lost (contraption.stet). | That the pieces are weighed in every tick, and so that an overloaded one ever falls. What each kind bears, that it takes 50 ticks (a tick is a sixtieth of a second), and how a fall is drawn. |
 | The act ends | With any rig, it's over within 10 seconds of the time allowed for lunch, plus 4 for each piece. No tick can hang or panic (act.stet, bulk.stet). | That generated rigs end within 10 seconds of the verdict, that the page goes on playing ticks, and that drawing them doesn't hang or panic. |
 | Everything comes down on him anyway | Win or lose, the act isn't over until he has heard, and a set length of paper has followed the news (act.stet). On each day, a heap of that length tops his hat (coils.stet). | On generated rigs, that the final heap, which can be a little longer, tops it too, and that the furniture lands on him after a win. |
 | The same rig always runs the same way | Extra ticks change nothing once it's over (act.stet). The compiler checks that a tick uses no clock (act.stet), and that the page uses no random numbers (app.stet). | That a collapsing rig ends in the same picture at two frame rates, and when hurried. That hiding the tab pauses an act, and that rigging in another tab doesn't alter it. |
-| Every day can be won with the furniture provided | Each day has a rig that wins, that the morning's tape is enough for, and that can be reached by moving and threading the day's furniture. The compiler plays all seven (playbill.stet). A saved rig is used only if it has just that furniture (book.stet). | That those rigs win on the page, and that the ticker won't start on a rig that's too long. |
+| Every day can be won with the furniture provided | On each day the house's rig wins, the morning's tape is enough for it, and it can be built by moving and threading the day's furniture. The compiler plays all seven (playbill.stet). A saved rig is used only if it has just that furniture (book.stet). | That those rigs win on the page, and that the ticker won't start on a rig that's too long. |
 | Each day has a faster ticker and a longer lunch | All of it (days.stet). | |
-| The first piece to give way during lunch was marked | All of it, for any rig with no lamp threaded. With a lamp, it's proved so long as no span ever has more room than it has in the estimate with no lamp sunk (forewarned.stet). | On generated rigs, that lamps keep to that, and that no unmarked piece even wobbles before the first fall. That the page shows the marks. |
+| The first piece to give way during lunch was marked | All of it, for any rig with no lamp threaded. With a lamp, it's proved so long as no span gets more room than the estimate allowed for (forewarned.stet). | On generated rigs, that no lamp gives a span more room than that, and that no unmarked piece even wobbles before the first fall. That the page shows the marks. |
 | Every loss is given a cause | A lost act has at least one cause, and no other has any (patter.stet). | That they're the right ones, in order, and that the notice shows them. |
 | His expression never changes | Nothing, since no claim can say what a view draws. | That his face has no parameters and reads no state. In each second of a win and of a loss, that every feature keeps its outline, class, place and size, and that only hooks are drawn after it. That Chromium styles and paints it the same throughout (test/face.mjs). |
 
-It's also proved that a rig keeps its pieces in bounds and their hooks apart, and threads none twice (rig.stet). A saved rig is checked against those rules at run time, as it's read. A move goes to the nearest spot that's allowed unless another piece is in the way there, and threading or unthreading one piece leaves the others in order (furniture.stet, rig.stet).
+These rules hold for rigging and saving:
 
-Of the estimate, it's proved that just the threaded pieces are estimated, that one is marked overloaded exactly when its estimated load is more than it bears, that only drums and clerks wind, and at most ten yards, and that each figure is rounded as above (estimate.stet). The loads, windings and room themselves, and just which pieces are doubtful, are only tested, against a plain model on generated rigs. That the rows, the bill and the notices fit is tested in eight windows.
+| Rule | Proved | Only tested |
+|-|-|-|
+| A rig is always a possible one | Its pieces are in bounds, their hooks are apart, and none is threaded twice (rig.stet). A saved rig is checked against those rules each time it's read. | |
+| Moving and threading do what you ask | A dragged piece goes to the nearest spot that's allowed, unless another piece is in the way there. Threading or unthreading one piece leaves the others in order (furniture.stet, rig.stet). | That an arrow key moves a piece, and takes it past any that's in the way. |
+| The estimate is as described above | Just the threaded pieces are estimated. One is marked overloaded exactly when its estimated load is more than it bears. Only drums and clerks wind, and at most ten yards. Each figure is rounded as described (estimate.stet). | The loads, windings and room themselves, and which pieces are doubtful, against a plain model on generated rigs. That the rows, the bill and the notices fit, in eight windows. |
+| A replaced rig is one press away | After Reset, Show me a way or My rig, the rig that was on stage is still there, or one of the three brings it back. Only your own rig is ever put aside (day_rigs.stet). | That it outlasts a reload, and what Undo does, partly on generated steps in two tabs. |
+| A hint places one piece | There's a hint for any rig but the house's. It's about the first piece that's out of place or out of turn, and changes no other. Either that piece ends in the house's place and at the house's turn, or nothing changes, and the piece that's blamed really is in the way (hint.stet). | The sentence's words, including the names in it, and when it shows. That one Undo takes back one hint, and that no rig is put aside, partly on random steps in two tabs. That the sentence, ten rows and the buttons fit in nine windows, though a phone has to scroll to them. |
+| Only your own rig earns a star | A win with the house's rig or the opening one changes nothing that's saved. Any other win leaves a record, and none lowers a record or touches another day's (book.stet). | That records outlast a reload. |
+| A tab doesn't write over a rig that it hasn't seen | A change is refused if the day's saved rigs aren't the ones that it was made from. It touches no other day's rigs, and no record (book.stet). | That the page reads the save again before each change. |
+| A damaged rig costs only itself | The routine that rescues a damaged save keeps all the records that it can read (book.stet). | On generated damage, that such a save is rescued at all, that a damaged rig can't stop its records from being read, and that the other rigs stay. |
 
-After Reset, Show me a way or My rig, the rig that was on stage is still there or is offered by one of the three, and only a player's own rig is ever put aside (day_rigs.stet). Saving a day's rigs replaces only those that it's told were there. A win with the house's rig or the opening one changes nothing that's saved, any other leaves a record, and none lowers a record or touches another day's (book.stet). That the page passes those the right values, that they outlast a reload, and what Undo does, are only tested, partly on generated steps in two tabs.
+The rules about saving take one tab's save at a time. If two windows save at the same instant, one can write over the other, and a new star can be lost (see REVIEWS.md).
 
-Of a hint, it's proved that there's one for any rig but the house's, that it's about the first piece that's out of place or out of turn, and that no other piece is moved, threaded, unthreaded or put out of order. Either that piece ends in the house's place and at the house's turn, or the rig is unchanged and the piece that's blamed is too near that place (hint.stet). The sentence's wording and when it shows, that one Undo takes back one hint, and that no rig is put aside, are only tested, partly on random steps in two tabs. That the sentence, ten rows and the buttons fit is tested in nine windows. On a phone they're on the screen together once it's scrolled to them.
-
-When a damaged save can be read apart from its rigs, it's proved that all the records that were read are kept (book.stet). That no damage to a rig hinders that reading, and that the other rigs stay, are only tested, on generated damage.
-
-The proofs stop at the rules' files, so the state and the views are only tested. So are how the tape sags, what each device does, and the gestures. Generated rigs start from the house's rig, from the office as it's found, and from furniture scattered at random. Tests check when each sound is cued, but nothing checks how it sounds, or the other colors that the style sheets give.
+Generated rigs start from the house's rig, from the office as it's found, and from furniture scattered at random. Tests check when each sound is cued. Nothing checks how it sounds, or any color but the ruinous price's and his face's.
 
 The two scripts play wins and losses on a desktop, on a phone in dark mode, and with every `@media` rule switched on. Only the desktop plays all seven days, and a rule that applies in none of the states that they visit would get past them. To run one alone, run `stet build --dev`, and then the script.
 
