@@ -40,3 +40,23 @@ pub const windows: List<(Int, Int)> = [
   (1920, 1080), (1440, 900), (1366, 650), (1181, 760), (961, 700), (641, 900), (390, 800),
   (320, 640),
 ]
+
+// All that a browser has stored for the page, by key.
+pub type Stored = Map<Text, Text>
+
+pub fn stored_in(tab: BrowserTab) -> Stored {
+  Map.of(tab.stored_keys(:local), key => (key, tab.stored(:local, key) else panic("{key} has gone")))
+}
+
+pub fn store_all(tab: BrowserTab, stored: Stored, is_heard: Bool = true) {
+  for key, text in stored { tab.store(:local, key, text, is_heard: is_heard) }
+}
+
+// Opens the page in a browser of its own, which has this stored.
+pub fn open_on(stored: Stored, browser: Str) -> BrowserTab {
+  tab = test_tabs.open_blank_tab(browser: browser)
+  store_all(tab, stored)
+  tab.visit("/")
+  tab.set_frame_rate(5)
+  tab
+}

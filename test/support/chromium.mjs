@@ -54,7 +54,24 @@ function connect(browser) {
   };
 }
 
-// Calls `use` with a blank tab in a new browser, and the site's address.
+async function openTab(command, options) {
+  const { targetId } = await command("Target.createTarget", { url: "about:blank", ...options });
+  const { sessionId } = await command("Target.attachToTarget", { targetId, flatten: true });
+  const send = (method, params) => command(method, params, sessionId);
+
+  // Runs a function in the page, where it can use only its arguments.
+  async function run(code, ...values) {
+    const expression = `(${code})(...${JSON.stringify(values)})`;
+    const reply = await send("Runtime.evaluate", { expression, awaitPromise: true, returnByValue: true });
+    if (reply.exceptionDetails) throw new Error(reply.result.description);
+    return reply.result.value;
+  }
+
+  return { send, run };
+}
+
+// Calls `use` with a blank tab in a new browser, the site's address, and a function that opens
+// another window.
 export async function withTab(use) {
   const program = findChromium();
   const server = await serve(process.env.SITE ?? "site/tmp/site");
@@ -71,19 +88,8 @@ export async function withTab(use) {
 
   try {
     const command = connect(browser);
-    const { targetId } = await command("Target.createTarget", { url: "about:blank" });
-    const { sessionId } = await command("Target.attachToTarget", { targetId, flatten: true });
-    const send = (method, params) => command(method, params, sessionId);
-
-    // Runs a function in the page, where it can use only its arguments.
-    async function run(code, ...values) {
-      const expression = `(${code})(...${JSON.stringify(values)})`;
-      const reply = await send("Runtime.evaluate", { expression, awaitPromise: true, returnByValue: true });
-      if (reply.exceptionDetails) throw new Error(reply.result.description);
-      return reply.result.value;
-    }
-
-    await use({ send, run }, `http://127.0.0.1:${server.address().port}/`);
+    const address = `http://127.0.0.1:${server.address().port}/`;
+    await use(await openTab(command), address, () => openTab(command, { newWindow: true }));
   } finally {
     browser.kill();
     await closed;
