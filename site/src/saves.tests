@@ -1,8 +1,14 @@
 // What's saved, when two windows save at once.
+import json
 import test_tabs { BrowserTab, css, wait }
 import ./audience {
   Stored, choose_day, handle, open_on, open_page, place_of, store_all, stored_in, toggle, turns,
 }
+import ./book { Book }
+import ./days { Day }
+import ./playbill { house_rig }
+import ./rig { Rig }
+import ./staging { performed }
 
 with test_tabs
 
@@ -41,4 +47,59 @@ test "a star and another day's rig both stand, when two windows save them at the
   expect turns(winner) == ["1", "2", "3"]
   choose_day(winner, 29)
   expect place_of(winner, "Lever") == "translate(860 470)"
+}
+
+// The house's rig, with its first piece moved by as little as makes it the player's own.
+fn winning_rig(day: Day) -> Rig {
+  var own = house_rig(day)
+  own.nudge(0, 1, 0)
+  expect own != house_rig(day) and performed(day, own).is_won
+  own
+}
+
+// What a save can be about. Only saves about the same thing may undo each other.
+type Subject = last_day | rigs(Day) | record(Day)
+
+// A browser keeps the last write to each key, whatever its writer had heard of. So no timing can
+// lose anything so long as this holds, and the first saves after an old one are no exception.
+test "saves about different things never write to the same key, and a look writes nothing" {
+  set_time_limit(120s)
+  tab = open_page()
+  old_save = Book { last_day: :friday, rigs: Map.of(Day.all, day => (day, winning_rig(day))) }
+  tab.store(:local, "uninformed-broker", json.encode(old_save))
+  expect writes_of(tab, () => tab.reload()).is_empty()
+  tab.set_frame_rate(4)
+  tab.click("Hurry")
+
+  var saves = List<(Subject, Stored)>()
+  for day in Day.all {
+    saves.push((:last_day, writes_of(tab, () => choose_day(tab, day.date))))
+    saves.push((:record(day), writes_of(tab, () => play_lunch(tab, day))))
+    piece = handle(house_rig(day).name_of(0))
+    for key in ["left", "enter"] {
+      saves.push((:rigs(day), writes_of(tab, () => tab.press_in(piece, key))))
+    }
+
+    for label in ["Reset", "My rig", "Undo", "Hint", "Show me a way"] {
+      saves.push((:rigs(day), writes_of(tab, () => tab.click(label))))
+    }
+  }
+
+  expect tab.count(css(".record")) == 7
+  var subjects = Map<Text, Subject>()
+  for (subject, writes) in saves {
+    expect not writes.is_empty()
+    for key, _ in writes { expect subjects.get_or_insert(key, subject) == subject }
+  }
+
+  // Nor does a win that earns nothing, or a press that changes nothing.
+  expect writes_of(tab, () => play_lunch(tab, :black_tuesday)).is_empty()
+  expect writes_of(tab, () => tab.click("Show me a way")).is_empty()
+}
+
+// Hurry has to be on.
+fn play_lunch(tab: BrowserTab, day: Day) {
+  tab.click("Start the ticker")
+  wait(1s * day.lunch / 4 + 1s)
+  tab.click("Back to the rigging")
 }
