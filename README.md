@@ -5,7 +5,7 @@ String ticker tape round an office, so that news of the 1929 crash reaches the b
 It's a web page of HTML and SVG, written in Stet. Stet's pages are experimental, and this one has been tried only in Chromium. It needs Node 22.15 or later to run.
 
     stet run --watch       # serves it, and prints the address
-    stet test --scripts    # runs the tests, and the scripts that look at what Chromium paints
+    stet test --scripts    # runs the tests, and the scripts that drive Chromium
     stet prove             # proves the claims
     stet release           # writes the site to site/dist
 
@@ -26,6 +26,10 @@ Whenever Reset, Show me a way or **My rig** replaces your own rig, that rig is p
 A win earns a star and a record only if the act began with your own rig. After a win with the house's, the notice says so. Records that are already saved stay, however they were won.
 
 Rigs and records are kept in the browser, and shared by its tabs. Each day has its own Undo. A tab that has slept through another's change to the day's rig drops its own next change, and shows the newer rig.
+
+Each day's rigs, each day's record and the last day are saved apart, so however two windows are timed, neither undoes the other's record, or its change to another day's rigs. **The limit:** if two change the same day's rigs, or win the same day, at the same instant, either may stand.
+
+Earlier versions of the page saved everything in one piece. That save is still read, and never written. Its records all count, and a day has its rigs until they're next changed.
 
 A saved rig that breaks a rule costs only itself. If it was on stage, its day has the opening rig again, and if it was put aside, nothing is. All the other rigs and every record stay. A save that can't be read at all starts afresh.
 
@@ -87,15 +91,14 @@ These rules hold for rigging and saving:
 | The estimate is as described above | Just the threaded pieces are estimated. One is marked overloaded exactly when its estimated load is more than it bears. Only drums and clerks wind, and at most ten yards. Each figure is rounded as described (estimate.stet). | The loads, windings and room themselves, and which pieces are doubtful, against a plain model on generated rigs. That the rows, the bill and the notices fit, in eight windows. |
 | A replaced rig is one press away | After Reset, Show me a way or My rig, the rig that was on stage is still there, or one of the three brings it back. Only your own rig is ever put aside (day_rigs.stet). | That it outlasts a reload, and what Undo does, partly on generated steps in two tabs. |
 | A hint places one piece | There's a hint for any rig but the house's. It's about the first piece that's out of place or out of turn, and changes no other. Either that piece ends in the house's place and at the house's turn, or nothing changes, and the piece that's blamed really is in the way (hint.stet). | The sentence's words, including the names in it, and when it shows. That one Undo takes back one hint, and that no rig is put aside, partly on random steps in two tabs. That the sentence, ten rows and the buttons fit in nine windows, though a phone has to scroll to them. |
-| Only your own rig earns a star | A win with the house's rig or the opening one changes nothing that's saved. Any other win leaves a record, and none lowers a record or touches another day's (book.stet). | That records outlast a reload. |
-| A tab doesn't write over a rig that it hasn't seen | A change is refused if the day's saved rigs aren't the ones that it was made from. It touches no other day's rigs, and no record (book.stet). | That the page reads the save again before each change. |
+| Only your own rig earns a star | A win with the house's rig or the opening one leaves the day's record as it was. Any other win leaves a record, and none lowers one (book.stet). | That records outlast a reload, and that a win which earns nothing saves nothing. |
+| A tab doesn't write over a rig that it hasn't seen | A change is refused if the day's saved rigs aren't the ones that it was made from (day_rigs.stet). | That the page reads the save again before each change. |
+| Work on one day never costs another's star or rigs | Nothing, since it depends on the browser's keys. | On every day, with a win and each button, that saves about different things never write to the same key. That two real windows can win and rig at once (test/windows.mjs). |
 | A damaged rig costs only itself | The routine that rescues a damaged save keeps all the records that it can read (book.stet). | On generated damage, that such a save is rescued at all, that a damaged rig can't stop its records from being read, and that the other rigs stay. |
-
-The rules about saving take one tab's save at a time. If two windows save at the same instant, one can write over the other, and a new star can be lost (see REVIEWS.md).
 
 Generated rigs start from the house's rig, from the office as it's found, and from furniture scattered at random. Tests check when each sound is cued. Nothing checks how it sounds, or any color but the ruinous price's and his face's.
 
-The two scripts play wins and losses on a desktop, on a phone in dark mode, and with every `@media` rule switched on. Only the desktop plays all seven days, and a rule that applies in none of the states that they visit would get past them. To run one alone, run `stet build --dev`, and then the script.
+face.mjs and red.mjs play wins and losses on a desktop, on a phone in dark mode, and with every `@media` rule switched on. Only the desktop plays all seven days, and a rule that applies in none of the states that they visit would get past them. To run a script alone, run `stet build --dev`, and then the script.
 
 The compiler notes that `winnable_days` is slow to work out. That's the proof that each day can be won, and it takes about a second.
 
@@ -103,8 +106,8 @@ The compiler notes that `winnable_days` is slow to work out. That's the proof th
 
 All of it is in site/src, but for the scripts in test/.
 
-- **The rules** have no vars or views. `tape` keeps the account, `rig` is what the player builds, `contraption` runs tape through it, and `act` races that against the lunch. `estimate` says what a rig can hold, `ribbon` works out where each yard is, and `grip` is one gesture. `day_rigs` puts a rig aside, `hint` places one piece, and `book` is what's saved. `days` and `playbill` have the levels, and `bulk` and `forewarned` are only proofs.
-- **The state** is in `rigging` and `show`.
+- **The rules** have no vars or views. `tape` keeps the account, `rig` is what the player builds, `contraption` runs tape through it, and `act` races that against the lunch. `estimate` says what a rig can hold, `ribbon` works out where each yard is, and `grip` is one gesture. `day_rigs` puts a rig aside, `hint` places one piece, and `book` reads what's saved. `days` and `playbill` have the levels, and `bulk` and `forewarned` are only proofs.
+- **The state** is in `rigging` and `show`. `saves` and `day_slots` keep it in the browser.
 - **The views** start at `app`, and the drawings are in art/.
 
 The tape's motion isn't simulated as a rope's would be. Each span holds a whole number of small units, and is drawn as the catenary of that length.

@@ -1,5 +1,6 @@
 // Helpers for tests that use the page.
 import test_tabs { BrowserTab, css, open_tab }
+import ./days { Day }
 
 // Points at a spot in the room, in the picture's own units.
 pub fn point_in_room(tab: BrowserTab, x: F64, y: F64) { tab.point_at(css(".scene"), x, y) }
@@ -44,8 +45,14 @@ pub const windows: List<(Int, Int)> = [
 // All that a browser has stored for the page, by key.
 pub type Stored = Map<Text, Text>
 
+pub fn rigs_key(day: Day) -> Text { "uninformed-broker/{day.name}/rigs" }
+pub fn record_key(day: Day) -> Text { "uninformed-broker/{day.name}/record" }
+
 pub fn stored_in(tab: BrowserTab) -> Stored {
-  Map.of(tab.stored_keys(:local), key => (key, tab.stored(:local, key) else panic("{key} has gone")))
+  Map.of(
+    tab.stored_keys(:local),
+    key => (key, tab.stored(:local, key) else panic("{key} has gone")),
+  )
 }
 
 pub fn store_all(tab: BrowserTab, stored: Stored, is_heard: Bool = true) {

@@ -1,12 +1,12 @@
-// What's remembered between visits.
+// What's remembered between visits, and how it's read back.
 import json { Json, RawJson }
 import ./day_rigs { DayRigs }
 import ./days { Day }
 import ./playbill { house_rig, is_players_own, opening_rig }
 import ./rig { Rig }
 
-// `rigs` has those that are on stage. `records` has the most whole yards that were suspended on
-// each day that's been won.
+// A save in one piece, as earlier versions of the page wrote it. `rigs` has those that are on
+// stage. `records` has the most whole yards that were suspended on each day that's been won.
 pub data Book {
   last_day: Day = :monday,
   rigs: Map<Day, Rig> = Map(),
@@ -52,9 +52,15 @@ fn sound_rigs(entries: [RawJson]) -> Map<Day, Rig> {
 }
 
 // A saved rig is passed over unless it has just the furniture that the day provides.
-fn saved_for(day: Day, rigs: Map<Day, Rig>) -> Rig? {
-  saved = try rigs.get(day)
-  if saved.kinds() == opening_rig(day).kinds() { saved } else { none }
+fn if_provided(day: Day, saved: read Rig?) -> Rig? {
+  if saved?.kinds() == opening_rig(day).kinds() { saved } else { none }
+}
+
+fn usable_rigs(day: Day, on_stage: read Rig?, aside: read Rig?) -> DayRigs {
+  DayRigs {
+    on_stage: if_provided(day, on_stage) else opening_rig(day),
+    aside: if_provided(day, aside),
+  }
 }
 
 pub fn Book.rigs_for(self, day: Day) -> DayRigs {
@@ -69,51 +75,34 @@ pub fn Book.rigs_for(self, day: Day) -> DayRigs {
     result.aside == saved
   }
 
-  DayRigs {
-    on_stage: saved_for(day, @rigs) else opening_rig(day),
-    aside: saved_for(day, @put_aside),
-  }
+  usable_rigs(day, @rigs.get(day), @put_aside.get(day))
 }
 
-// A tab that was asleep may have missed another's change, and mustn't write over what it never saw.
-pub fn Book.replace_rigs(edit self, day: Day, seen: DayRigs, next: DayRigs) -> Bool {
-  claim result == (old @rigs_for(day) == seen)
-  claim if result {
-    @rigs.get(day) == next.on_stage and @put_aside.get(day) == next.aside
-  } else {
-    identical(self, old self)
-  }
+// A day's two saved rigs, which are still to be read.
+data UncheckedRigs is Json { on_stage: RawJson? = none, aside: RawJson? = none }
 
-  claim every other: Day { other == day or @rigs.get(other) == (old @rigs).get(other) }
-  claim every other: Day {
-    other == day or @put_aside.get(other) == (old @put_aside).get(other)
-  }
+pub fn read_rigs(day: Day, text: Str) -> DayRigs {
+  spec provided = opening_rig(day).kinds()
+  claim result.on_stage.kinds() == provided
+  claim if result.aside is some(aside) { aside.kinds() == provided }
 
-  claim @records == old @records
-
-  if @rigs_for(day) != seen { return false }
-  @rigs[day] = next.on_stage
-  if next.aside is some(aside) { @put_aside[day] = aside } else { _ = @put_aside.swap_remove(day) }
-  true
+  saved = json.try_decode<UncheckedRigs>(text) else UncheckedRigs {}
+  usable_rigs(day, read_part<Rig>(saved.on_stage), read_part<Rig>(saved.aside))
 }
 
-// Only a win with the player's own rig counts.
-pub fn Book.record_win(edit self, day: Day, rig: Rig, yards: Int) {
+fn read_part<T: Json>(part: RawJson?) -> T? { json.try_decode<T>((try part).text()) }
+
+// Returns a day's record once it has been won. Only a win with the player's own rig counts.
+pub fn record_after(record: Int?, day: Day, rig: Rig, yards: Int) -> Int? {
   claim if rig == house_rig(day) or rig == opening_rig(day) {
-    identical(self, old self)
+    result == record
   } else {
-    @records.get(day) is some(record) and record >= yards
+    result is some(now) and now >= yards
   }
 
-  claim every won, record in old @records { @records.get(won) is some(now) and now >= record }
+  // It lowers no record, and awards nothing that wasn't won.
+  claim if record is some(before) { result is some(now) and now >= before }
+  claim result == record or result == yards
 
-  // It awards nothing that wasn't won, and costs no rig.
-  claim every other: Day {
-    @records.get(other) == (old @records).get(other)
-      or (other == day and @records.get(day) == yards)
-  }
-
-  claim @rigs == old @rigs and @put_aside == old @put_aside
-
-  if is_players_own(day, rig) { @records[day] = max(yards, @records.get(day) else yards) }
+  if is_players_own(day, rig) { max(yards, record else yards) } else { record }
 }

@@ -6,8 +6,5 @@ test "a rig that was saved with other furniture is passed over" {
 }
 
 test "the house's rig neither betters a record nor takes it away" {
-  var book = Book {}
-  book.records[:monday] = 12
-  book.record_win(:monday, house_rig(:monday), 13)
-  expect book.records.get(:monday) == 12
+  expect record_after(12, :monday, house_rig(:monday), 13) == 12
 }

@@ -2,8 +2,8 @@
 import random
 import test_tabs { BrowserTab, css, wait }
 import ./audience {
-  bill, choose_day, figures, handle, open_page, place_of, point_in_room, running_order, toggle,
-  turns, windows,
+  bill, choose_day, figures, handle, open_page, place_of, point_in_room, running_order, store_all,
+  stored_in, toggle, turns, windows,
 }
 import ./days { Day }
 import ./patter { introduction }
@@ -132,11 +132,11 @@ test "a hint says which piece is in the way, and changes nothing until that's mo
   for _ in 0..20 { tab.press_in(handle("Hat stand 1"), "right") }
   for _ in 0..38 { tab.press_in(handle("Hat stand 2"), "left") }
   expect place_of(tab, "Hat stand 2") == "translate(280 310)"
-  saved = tab.stored(:local, "uninformed-broker")
+  saved = stored_in(tab)
   for _ in 0..2 {
     tab.click("Hint")
     expect_sentence(tab, "The management cannot place Hat stand 1 while Hat stand 2 is in the way.")
-    expect tab.stored(:local, "uninformed-broker") == saved
+    expect stored_in(tab) == saved
   }
 
   tab.click("Undo")
@@ -203,11 +203,11 @@ test "a tab that slept through another's change drops its hint, and doesn't say 
   tab = open_page()
   elsewhere = test_tabs.open_tab("/", browser: "elsewhere")
   elsewhere.click(each("Hint", "Show me a way"))
-  missed = elsewhere.stored(:local, "uninformed-broker")
-  tab.store(:local, "uninformed-broker", missed, is_heard: false)
+  missed = stored_in(elsewhere)
+  store_all(tab, missed, is_heard: false)
 
   tab.click("Hint")
-  expect tab.stored(:local, "uninformed-broker") == missed and tab.is_disabled("Undo")
+  expect stored_in(tab) == missed and tab.is_disabled("Undo")
   expect places(tab) == places(elsewhere) and turns(tab) == turns(elsewhere)
   expect_introduction(tab, :monday)
 }

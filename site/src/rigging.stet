@@ -1,8 +1,6 @@
 // The state of the rigging: the day's rigs, the gesture that's changing one, and what Undo goes
 // back to.
-import storage
 import extra/undo { History }
-import ./book { Book, read_book }
 import ./day_rigs { Choice, DayRigs }
 import ./days { Day }
 import ./estimate { Estimate }
@@ -11,21 +9,20 @@ import ./grip { Grip }
 import ./hint { Hint, next_hint }
 import ./playbill { house_rig }
 import ./rig { Rig }
+import ./saves { saves }
 
 // This tab's changes to one day's rigs, and what they led to.
 data Trail { history: History<DayRigs>, end: DayRigs }
 
-live book =
-  storage.slot("uninformed-broker", Book {}, from_text: read_book, on.outside_change: catch_up())
+live saved = saves(on.outside_change: catch_up())
 
-pub var day = @book.value.last_day
+pub var day = @saved.last_day
 pub var gesture: Grip? = none
 var trails = Map<Day, Trail>()
 var last_hint: Hint? = none
 
-live rigs = @book.value.rigs_for(@day)
+live rigs = @saved.rigs_for(@day)
 live settled = @rigs.on_stage
-pub live records = @book.value.records
 pub live rig = @gesture?.rig else @settled
 pub live is_too_long = @rig.length() > @day.news()
 pub live estimate = Estimate(@day, @rig)
@@ -36,25 +33,23 @@ pub live can_hint = @settled != house_rig(@day)
 // A drag hides the hint as soon as it alters the rig, but may yet be abandoned.
 pub live shown_hint = if @last_hint?.rig == @rig { @last_hint } else { none }
 
+pub fn record_for(played: Day) -> Int? { @saved.record_for(played) }
+
 pub fn turn_to(chosen: Day) {
   let_go()
   forget_hint()
   @day = chosen
-  @book.change(it => it.last_day = chosen)
+  @saved.turn_to(chosen)
 }
 
 // Once another tab has changed a rig, a drag or an Undo of the old one would erase its work.
 fn catch_up() {
   if @gesture is some(grip) and grip.before != @settled { let_go() }
   if @last_hint?.rig != @settled { forget_hint() }
-  saved = @book.value
-  @trails.retain((rigged, trail) => trail.end == saved.rigs_for(rigged))
+  @trails.retain((rigged, trail) => trail.end == @saved.rigs_for(rigged))
 }
 
-pub fn record_win(played: Rig, yards: Int) {
-  today = @day
-  @book.change(it => it.record_win(today, played, yards))
-}
+pub fn record_win(played: Rig, yards: Int) { @saved.record_win(@day, played, yards) }
 
 // Returns false if the change was dropped, because another tab had changed the rig.
 fn change(make_change: fn(edit DayRigs)) -> ignorable Bool {
@@ -63,7 +58,7 @@ fn change(make_change: fn(edit DayRigs)) -> ignorable Bool {
   // A tab that was asleep may have missed a rig's being put aside. That needn't cost it this
   // change, so long as the one on stage is as the player saw it.
   seen = copy @settled
-  @book.read_again()
+  @saved.refresh()
   before = DayRigs { on_stage: seen, aside: @rigs.aside }
 
   var next = before
@@ -80,8 +75,7 @@ fn change(make_change: fn(edit DayRigs)) -> ignorable Bool {
 // Returns false if another tab has changed the day's rigs meanwhile.
 fn save(seen: DayRigs, next: DayRigs) -> Bool {
   forget_hint()
-  today = @day
-  @book.change(it => it.replace_rigs(today, seen, next))
+  @saved.replace_rigs(@day, seen, next)
 }
 
 pub fn bring_on(choice: Choice) { change(it => it.bring_on(@day, choice)) }

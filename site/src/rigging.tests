@@ -1,6 +1,7 @@
 import json
-import test_tabs { css }
-import ./audience { choose_day, open_page }
+import test_tabs { BrowserTab, css }
+import ./audience { Stored, choose_day, open_on, record_key, rigs_key }
+import ./book { Book }
 import ./playbill { house_rig }
 
 with test_tabs
@@ -28,7 +29,32 @@ fn own_rig(day: Day, is_aside: Bool) -> Rig {
 // Each has a day, whether it's to the rig that's put aside, and the damage done.
 type Blows = List<(Day, Bool, Damage)> where it.size <= 4
 
-fn expect_only_these_lost(blows: Blows) {
+// The same things, saved in one piece or else a key apiece.
+fn stored_as(full: Book, is_one_piece: Bool) -> Stored {
+  var stored = Stored()
+  if is_one_piece {
+    stored["uninformed-broker"] = json.encode(full)
+    return stored
+  }
+
+  stored["uninformed-broker/last-day"] = json.encode(full.last_day)
+  for rigged in Day.all {
+    stored[rigs_key(rigged)] = json.encode(full.rigs_for(rigged))
+  }
+
+  for won, yards in full.records { stored[record_key(won)] = "{yards}" }
+  stored
+}
+
+// A change and its Undo make the page save the rigs that it has read.
+fn rigs_read(tab: BrowserTab, rigged: Day) -> DayRigs {
+  choose_day(tab, rigged.date)
+  audience.toggle(tab, [house_rig(rigged).name_of(0)])
+  tab.press("ctrl+z")
+  json.decode<DayRigs>(tab.stored(:local, rigs_key(rigged)) else "")
+}
+
+fn expect_only_these_lost(blows: Blows, is_one_piece: Bool) {
   var full = Book { last_day: :tuesday }
   for rigged in Day.all {
     full.rigs[rigged] = own_rig(rigged, false)
@@ -36,31 +62,29 @@ fn expect_only_these_lost(blows: Blows) {
     full.records[rigged] = 100 + rigged.date
   }
 
-  var text = json.encode(full), left = copy full
+  var stored = stored_as(full, is_one_piece), left = copy full
   for (rigged, is_aside, damage) in blows {
     sound = json.encode(own_rig(rigged, is_aside))
-    text = text.replace(sound, sound.replace(damage.part, damage.spoiled))
+    spoiled = sound.replace(damage.part, damage.spoiled)
+    for _, edit text in stored { text = text.replace(sound, spoiled) }
     edit shelf = if is_aside { left.put_aside } else { left.rigs }
     _ = shelf.swap_remove(rigged)
   }
 
-  tab = open_page()
-  tab.store(:local, "uninformed-broker", text)
-  tab.reload()
-  expect tab.count(css(".record")) == 7 and tab.texts(css(".wings h2")) == ["Tuesday"]
-
-  // This makes the page save all that it has read.
-  choose_day(tab, 21)
-  resaved = json.decode<Book>(tab.stored(:local, "uninformed-broker") else "")
-  expect resaved.records == full.records
-  for rigged in Day.all { expect resaved.rigs_for(rigged) == left.rigs_for(rigged) }
+  tab = open_on(stored, "damaged")
+  expect tab.texts(css(".wings h2")) == ["Tuesday"]
+  for rigged in Day.all { expect rigs_read(tab, rigged) == left.rigs_for(rigged) }
+  expect tab.texts(css(".record")) == Day.all.map(won => "★ {100 + won.date} yd")
 }
 
-test "whichever saved rigs are damaged, and however, only they are lost" (blows: Blows) {
+test "whichever saved rigs are damaged, and however, only they are lost" (
+  blows: Blows,
+  is_one_piece: Bool,
+) {
   set_time_limit(120s)
-  expect_only_these_lost(blows)
+  expect_only_these_lost(blows, is_one_piece)
 }
 
 test "a rig with a number that's too large to read costs only itself" {
-  expect_only_these_lost([(:tuesday, false, :too_large)])
+  expect_only_these_lost([(:tuesday, false, :too_large)], each(true, false))
 }

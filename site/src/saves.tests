@@ -1,13 +1,8 @@
-// What's saved, when two windows save at once.
-import json
-import test_tabs { BrowserTab, css, wait }
+import test_tabs { BrowserTab, css, role, wait }
 import ./audience {
   Stored, choose_day, handle, open_on, open_page, place_of, store_all, stored_in, toggle, turns,
 }
-import ./book { Book }
-import ./days { Day }
 import ./playbill { house_rig }
-import ./rig { Rig }
 import ./staging { performed }
 
 with test_tabs
@@ -102,4 +97,48 @@ fn play_lunch(tab: BrowserTab, day: Day) {
   tab.click("Start the ticker")
   wait(1s * day.lunch / 4 + 1s)
   tab.click("Back to the rigging")
+}
+
+fn monday_and_tuesday() -> Book {
+  Book {
+    last_day: :tuesday,
+    rigs: Map.of([Day.monday, :tuesday], day => (day, winning_rig(day))),
+    records: Map.of([Day.monday, :tuesday], day => (day, 100 + day.date)),
+  }
+}
+
+test "what was saved in one piece lasts, beside what's been saved since" {
+  tab = open_page()
+  tab.store(:local, "uninformed-broker", json.encode(monday_and_tuesday()))
+  tab.reload()
+  tab.click("Reset")
+  choose_day(tab, 21)
+  tab.click("Hurry")
+  play_lunch(tab, :monday)
+
+  tab.reload()
+  expect tab.texts(css(".record")) == ["★ 121 yd", "★ 122 yd"]
+  expect place_of(tab, "Hat stand 1") == "translate(301 310)" and turns(tab) == ["1", "2", "3"]
+  choose_day(tab, 22)
+  expect turns(tab) == ["", "", "", "", ""]
+  tab.click("My rig")
+  expect place_of(tab, "Hat stand 1") == "translate(301 310)"
+}
+
+test "a star that couldn't be saved is saved with the next change, on any day" {
+  tab = open_page()
+  toggle(tab, ["Pulley"])
+  tab.set_storage_full(true)
+  toggle(tab, ["Hat stand 2"])
+  tab.click("Hurry")
+  play_lunch(tab, :monday)
+  choose_day(tab, 22)
+  expect tab.has_text(role(:alert), "couldn't be saved")
+
+  tab.set_storage_full(false)
+  toggle(tab, ["Ceiling fan"])
+  tab.reload()
+  expect tab.texts(css(".record")) == ["★ 12 yd"] and turns(tab) == ["", "1", "", "", ""]
+  choose_day(tab, 21)
+  expect turns(tab) == ["1", "2", "3"]
 }

@@ -16,7 +16,7 @@ pub view Tickets() {
     view label(day) {
       <b>"Oct. {day.date}"</b>
       <small>{day.title}</small>
-      if rigging.records.get(day) is some(yards) { <small class="record">"★ {yards} yd"</small> }
+      if rigging.record_for(day) is some(yards) { <small class="record">"★ {yards} yd"</small> }
     }
   </tabs.Tabs>
 }

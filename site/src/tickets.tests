@@ -1,6 +1,9 @@
 import json
 import test_tabs { BrowserTab, css, wait }
-import ./audience { choose_day, handle, open_page, place_of, toggle, turns, windows }
+import ./audience {
+  choose_day, handle, open_page, place_of, record_key, rigs_key, store_all, stored_in, toggle,
+  turns, windows,
+}
 import ./book { Book }
 
 with test_tabs
@@ -89,8 +92,8 @@ test "Undo brings back a player's own rig after a look at another day, in this t
 test "a tab that slept through another's change doesn't put the old rig back" {
   tab = open_page()
   toggle(tab, ["Pulley"])
-  saved = tab.stored(:local, "uninformed-broker") else panic("nothing was saved")
-  tab.store(:local, "uninformed-broker", saved.replace("560", "600"), is_heard: false)
+  saved = tab.stored(:local, rigs_key(:monday)) else panic("nothing was saved")
+  tab.store(:local, rigs_key(:monday), saved.replace("560", "600"), is_heard: false)
   toggle(tab, ["Hat stand 2"])
   expect place_of(tab, "Pulley") == "translate(600 110)"
 }
@@ -120,8 +123,8 @@ test "an act keeps the rig that it began with, whatever another tab does to that
 test "a saved rig that couldn't have been built is ignored" {
   tab = open_page()
   toggle(tab, ["Pulley"])
-  saved = tab.stored(:local, "uninformed-broker") else panic("nothing was saved")
-  tab.store(:local, "uninformed-broker", saved.replace("[0,1]", each("[1,1]", "[1,7]")))
+  saved = tab.stored(:local, rigs_key(:monday)) else panic("nothing was saved")
+  tab.store(:local, rigs_key(:monday), saved.replace("[0,1]", each("[1,1]", "[1,7]")))
   tab.reload()
   expect turns(tab) == ["1", "", ""]
 }
@@ -133,10 +136,10 @@ test "Tuesday's damaged rig costs neither Monday's rig nor its star" {
   wait(17s)
   choose_day(tab, 22)
   toggle(tab, ["Ceiling fan"])
-  saved = tab.stored(:local, "uninformed-broker") else panic("nothing was saved")
-  tab.store(:local, "uninformed-broker", saved.replace(`"route":[1]`, `"route":[1,1]`))
+  saved = tab.stored(:local, rigs_key(:tuesday)) else panic("nothing was saved")
+  tab.store(:local, rigs_key(:tuesday), saved.replace(`"route":[1]`, `"route":[1,1]`))
 
-  // The second time round, the damaged save has been written over.
+  // The second time round, other things have been saved since the damage.
   for piece in ["Drum", "Pulley"] {
     tab.reload()
     choose_day(tab, 22)
@@ -280,26 +283,20 @@ test "whichever button replaces a rig, that rig is one press away after a reload
   expect is_one_press_away(tab, had)
 }
 
-fn saved_book(tab: BrowserTab) -> Book {
-  text = tab.stored(:local, "uninformed-broker") else panic("nothing was saved")
-  json.try_decode<Book>(text) else panic("what was saved can't be read")
-}
-
 test "whatever a tab does first on waking, the rigs and records that it missed are kept" {
   tab = open_page()
   for deed in [Deed.thread, :reset] { alter(tab, deed) }
   toggle(tab, ["Pulley"])
 
-  // This browser only writes the book that the first one misses.
+  // This browser only writes the save that the first one misses.
   elsewhere = test_tabs.open_tab("/", browser: "elsewhere")
   for deed in [Deed.move, :reset, :thread, :turn_day, :move, :show_a_way] { alter(elsewhere, deed) }
-  var missed = saved_book(elsewhere)
-  missed.records[:tuesday] = 21
-  tab.store(:local, "uninformed-broker", json.encode(missed), is_heard: false)
+  var missed = stored_in(elsewhere)
+  missed[record_key(:tuesday)] = "21"
+  store_all(tab, missed, is_heard: false)
 
   alter(tab, each(Deed.all))
-  expect saved_book(tab).rigs == missed.rigs and saved_book(tab).records == missed.records
-  expect saved_book(tab).put_aside == missed.put_aside
+  expect stored_in(tab) == missed
 
   // It has caught up, and has no steps of its own left to take back.
   for page in [tab, elsewhere] { choose_day(page, 21) }
@@ -309,9 +306,7 @@ test "whatever a tab does first on waking, the rigs and records that it missed a
 test "a tab that has missed only another day's news takes a change, and keeps its Undo" {
   tab = open_page()
   toggle(tab, ["Pulley"])
-  var missed = saved_book(tab)
-  missed.records[:tuesday] = 21
-  tab.store(:local, "uninformed-broker", json.encode(missed), is_heard: false)
+  tab.store(:local, record_key(:tuesday), "21", is_heard: false)
 
   toggle(tab, ["Hat stand 2"])
   expect turns(tab) == ["1", "2", "3"] and tab.texts(css(".record")) == ["★ 21 yd"]
@@ -324,7 +319,7 @@ test "a tab that has missed only a rig's being put aside takes a change, and can
   toggle(tab, ["Pulley", "Pulley"])
   elsewhere = test_tabs.open_tab("/", browser: "elsewhere")
   for deed in [Deed.move, :reset] { alter(elsewhere, deed) }
-  tab.store(:local, "uninformed-broker", json.encode(saved_book(elsewhere)), is_heard: false)
+  store_all(tab, stored_in(elsewhere), is_heard: false)
 
   if each(true, false) {
     toggle(tab, ["Hat stand 2"])

@@ -1,7 +1,7 @@
 import test_tabs { BrowserTab, css, wait }
 import ./audience {
-  bill, choose_day, figures, open_page, place_of, point_in_room, running_order, toggle, turns,
-  windows,
+  bill, choose_day, figures, open_page, place_of, point_in_room, rigs_key, running_order, toggle,
+  turns, windows,
 }
 
 with test_tabs
@@ -89,7 +89,7 @@ test "a player's own rig outlasts Show me a way or Reset, and a reload" {
   toggle(tab, ["Hat stand 2"])
   tab.click(each("Show me a way", "Reset"))
   tab.reload()
-  expect tab.stored(:local, "uninformed-broker") is some(saved) and saved.contains(`"route":[0,2]`)
+  expect tab.stored(:local, rigs_key(:monday)) is some(saved) and saved.contains(`"route":[0,2]`)
   tab.click("My rig")
   expect turns(tab) == ["1", "", "2"]
 }

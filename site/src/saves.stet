@@ -1,0 +1,68 @@
+// Where things are kept in the browser. That has no lock, and keeps the last write to each key. So
+// each day's rigs, each day's record and the last day have a key apiece, and no save writes
+// another's.
+import json
+import storage
+import ./book { Book, read_book, read_rigs, record_after }
+import ./day_rigs { DayRigs }
+import ./day_slots { day_slots }
+import ./days { Day }
+import ./rig { Rig }
+
+pub helper saves(on.outside_change) {
+  // This stands in for whatever has no key of its own yet. It isn't copied out or written to, since
+  // two windows that did that at once could undo each other's work.
+  live book = storage.slot(
+    "uninformed-broker",
+    Book {},
+    from_text: read_book,
+    on.outside_change: on.outside_change(),
+  )
+
+  live chosen = storage.slot("uninformed-broker/last-day", @book.value.last_day)
+
+  live rigs = day_slots<DayRigs>(
+    "rigs",
+    day => @book.value.rigs_for(day),
+    (day, text) => read_rigs(day, text),
+    on.outside_change: on.outside_change(),
+  )
+
+  live records = day_slots<Int?>("record", _ => none, (_, text) => json.try_decode<Int?>(text))
+
+  pub live last_day = if @chosen.is_unreadable { Day.monday } else { @chosen.value }
+
+  pub fn rigs_for(day: Day) -> DayRigs { @rigs.value(day) }
+
+  // A window that's still on an earlier version of the page puts its wins in the book.
+  pub fn record_for(day: Day) -> Int? {
+    [@records.value(day), @book.value.records.get(day)].filter_map(record => record).max()
+  }
+
+  // Takes in whatever this tab has slept through, and tries again any save that has failed.
+  pub fn refresh() {
+    @book.read_again()
+    @rigs.refresh()
+    @records.refresh()
+    if @chosen.has_failed {
+      @chosen.change(_ => {})
+    }
+  }
+
+  pub fn turn_to(day: Day) {
+    refresh()
+    @chosen.set(day)
+  }
+
+  // Returns false if the day's rigs aren't the ones that were seen.
+  pub fn replace_rigs(day: Day, seen: DayRigs, next: DayRigs) -> Bool {
+    refresh()
+    @rigs.change(day, it => it.replace(seen, next))
+  }
+
+  pub fn record_win(day: Day, rig: Rig, yards: Int) {
+    refresh()
+    record = record_after(record_for(day), day, rig, yards)
+    if record != record_for(day) { @records.change(day, it => it = record) }
+  }
+}
