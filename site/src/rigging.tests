@@ -88,3 +88,36 @@ test "whichever saved rigs are damaged, and however, only they are lost" (
 test "a rig with a number that's too large to read costs only itself" {
   expect_only_these_lost([(:tuesday, false, :too_large)], each(true, false))
 }
+
+test "a record or a last day that can't be read costs only itself" {
+  (last_day, records, opens_on) = each(
+    ("friday", `[["monday",12],["tuesday","x"]]`, "Friday"),
+    ("sunday", `[["monday",12]]`, "Monday"),
+  )
+  (on_stage, aside) = (own_rig(:wednesday, false), own_rig(:wednesday, true))
+  has_rigs = each(false, true)
+  shelves = if has_rigs {
+    `"rigs":[["wednesday",`
+      + json.encode(on_stage)
+      + `]],"put_aside":[["wednesday",`
+      + json.encode(aside)
+      + "]]"
+  } else {
+    `"rigs":[]`
+  }
+
+  var stored = Stored()
+  stored["uninformed-broker"] =
+    `{"last_day":"` + last_day + `",` + shelves + `,"records":` + records + "}"
+  tab = open_on(stored, "damaged")
+  expect tab.texts(css(".wings h2")) == [opens_on]
+  for _ in 0..2 {
+    expect tab.texts(css(".tickets [role=tab]:has(.record)")) == ["Oct. 21 Monday ★ 12 yd"]
+    audience.toggle(tab, ["Pulley"])
+    tab.reload()
+  }
+
+  if has_rigs {
+    expect rigs_read(tab, :wednesday) == DayRigs { on_stage, aside }
+  }
+}
