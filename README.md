@@ -31,7 +31,7 @@ Each day's rigs, each day's record and the last day are saved apart, so however 
 
 Earlier versions of the page saved everything in one piece. That save is still read, and never written. Its records all count, and a day has its rigs until they're next changed.
 
-A saved rig that breaks a rule costs only itself. If it was on stage, its day has the opening rig again, and if it was put aside, nothing is. All the other rigs and every record stay. A save that can't be read at all starts afresh.
+A saved rig that breaks a rule costs only itself. If it was on stage, its day has the opening rig again, and if it was put aside, nothing is. A record that can't be read costs only itself too, and a last day that can't be read only opens the page on Monday. A save that can't be read at all, such as one that's cut short, loses just what was in it. That's one record, the last day or one day's two rigs, or else all of an earlier version's one piece.
 
 ## Hints
 
@@ -94,7 +94,7 @@ These rules hold for rigging and saving:
 | Only your own rig earns a star | A win with the house's rig or the opening one leaves the day's record as it was. Any other win leaves a record, and none lowers one (book.stet). | That records outlast a reload, and that a win which earns nothing saves nothing. |
 | A tab doesn't write over a rig that it hasn't seen | A change is refused if the day's saved rigs aren't the ones that it was made from (day_rigs.stet). | That the page reads the save again before each change. |
 | Work on one day never costs another's star or rigs | Nothing, since it depends on the browser's keys. | On every day, with a win and each button, that saves about different things never write to the same key. That two real windows can win and rig at once (test/windows.mjs). |
-| A damaged rig costs only itself | The routine that rescues a damaged save keeps all the records that it can read (book.stet). | On generated damage, that such a save is rescued at all, that a damaged rig can't stop its records from being read, and that the other rigs stay. |
+| A damaged rig, record or last day costs only itself | The routine that rescues a one-piece save keeps every rig and record that it can read, or the last of them if one day has several (book.stet). | On generated damage, that such a save is rescued at all, and that its lists are split into their entries. That the same holds of what's saved apart, and that the page opens on Monday. |
 
 Generated rigs start from the house's rig, from the office as it's found, and from furniture scattered at random. Tests check when each sound is cued. Nothing checks how it sounds, or any color but the ruinous price's and his face's.
 

@@ -18,37 +18,60 @@ pub Book is Json
 
 pub fn read_book(text: Str) -> Book? { json.try_decode<Book>(text) else salvaged(text) }
 
-// A saved book whose rigs are still to be read. Each entry has a day and its rig.
+// A saved book whose parts are still to be read.
 data Unchecked is Json {
-  last_day: Day = :monday,
-  rigs: List<RawJson> = [],
-  put_aside: List<RawJson> = [],
-  records: Map<Day, Int> = Map(),
+  last_day: RawJson? = none,
+  rigs: RawJson? = none,
+  put_aside: RawJson? = none,
+  records: RawJson? = none,
 }
 
-// Reads each rig by itself, so that a damaged one costs nothing else.
+// Reads each part by itself, so that a damaged one costs nothing else.
 fn salvaged(text: Str) -> Book? {
   claim match json.try_decode<Unchecked>(text) {
-    some(saved) => result is some(book) and book.records == saved.records
+    some(saved) => result is some(book)
+      and has_all_that_is_sound(book.records, entries_of(saved.records))
+      and has_all_that_is_sound(book.rigs, entries_of(saved.rigs))
+      and has_all_that_is_sound(book.put_aside, entries_of(saved.put_aside))
     none => result is none
   }
 
   saved = try json.try_decode<Unchecked>(text)
   Book {
-    last_day: saved.last_day,
-    rigs: sound_rigs(saved.rigs),
-    put_aside: sound_rigs(saved.put_aside),
-    records: saved.records,
+    last_day: read_part<Day>(saved.last_day) else :monday,
+    rigs: sound_entries<Rig>(entries_of(saved.rigs)),
+    put_aside: sound_entries<Rig>(entries_of(saved.put_aside)),
+    records: sound_entries<Int>(entries_of(saved.records)),
   }
 }
 
-fn sound_rigs(entries: [RawJson]) -> Map<Day, Rig> {
-  var rigs = Map<Day, Rig>()
-  for entry in entries {
-    if json.try_decode<(Day, Rig)>(entry.text()) is some((day, rig)) { rigs[day] = rig }
+fn read_part<T: Json>(part: RawJson?) -> T? { json.try_decode<T>((try part).text()) }
+
+// Each entry of a list has a day, and that day's rig or record.
+fn entries_of(list: RawJson?) -> List<RawJson> { read_part<List<RawJson>>(list) else [] }
+
+// Each entry that can be read is kept, unless a later one that can is for the same day.
+spec fn has_all_that_is_sound<T: Json + Equal>(kept: Map<Day, T>, entries: [RawJson]) -> Bool {
+  every at, entry in entries {
+    if json.try_decode<(Day, T)>(entry.text()) is some((day, value)) {
+      kept.get(day) == value or any later in at + 1..entries.size {
+        json.try_decode<(Day, T)>(entries[later].text()) is some((same, _)) and same == day
+      }
+    }
+  }
+}
+
+fn sound_entries<T: Json + Equal>(entries: [RawJson]) -> Map<Day, T> {
+  claim has_all_that_is_sound(result, entries)
+
+  var kept = Map<Day, T>()
+  for at, entry in entries {
+    invariant has_all_that_is_sound(kept, entries[..at])
+
+    if json.try_decode<(Day, T)>(entry.text()) is some((day, value)) { kept[day] = value }
   }
 
-  rigs
+  kept
 }
 
 // A saved rig is passed over unless it has just the furniture that the day provides.
@@ -89,8 +112,6 @@ pub fn read_rigs(day: Day, text: Str) -> DayRigs {
   saved = json.try_decode<UncheckedRigs>(text) else UncheckedRigs {}
   usable_rigs(day, read_part<Rig>(saved.on_stage), read_part<Rig>(saved.aside))
 }
-
-fn read_part<T: Json>(part: RawJson?) -> T? { json.try_decode<T>((try part).text()) }
 
 // Returns a day's record once it has been won. Only a win with the player's own rig counts.
 pub fn record_after(record: Int?, day: Day, rig: Rig, yards: Int) -> Int? {

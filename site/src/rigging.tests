@@ -2,7 +2,7 @@ import json
 import test_tabs { BrowserTab, css }
 import ./audience { Stored, choose_day, open_on, record_key, rigs_key }
 import ./book { Book }
-import ./playbill { house_rig }
+import ./playbill { house_rig, opening_rig }
 
 with test_tabs
 
@@ -120,4 +120,29 @@ test "a record or a last day that can't be read costs only itself" {
   if has_rigs {
     expect rigs_read(tab, :wednesday) == DayRigs { on_stage, aside }
   }
+}
+
+test "a key that can't be read at all costs only what was under it" {
+  full = Book {
+    last_day: :tuesday,
+    rigs: Map.of(Day.all, rigged => (rigged, own_rig(rigged, false))),
+    records: Map.of([Day.monday, :tuesday], won => (won, 100 + won.date)),
+  }
+
+  // An older save lies underneath, with another last day and another rig.
+  var stored = stored_as(full, false), older = Book { last_day: :friday }
+  older.rigs[:tuesday] = house_rig(:tuesday)
+  stored["uninformed-broker"] = json.encode(older)
+  (last_day, its_rigs, record) =
+    ("uninformed-broker/last-day", rigs_key(:tuesday), record_key(:tuesday))
+  key = each<Text>(last_day, its_rigs, record, "uninformed-broker")
+  stored[key] = each(`"sunday"`, `{"on_stage":{"pie`)
+
+  tab = open_on(stored, "damaged")
+  expect tab.texts(css(".wings h2")) == [if key == last_day { "Monday" } else { "Tuesday" }]
+  expect tab.texts(css(".record")).join(", ")
+    == if key == record { "★ 121 yd" } else { "★ 121 yd, ★ 122 yd" }
+  expect rigs_read(tab, :monday).on_stage == own_rig(:monday, false)
+  expect rigs_read(tab, :tuesday).on_stage
+    == if key == its_rigs { opening_rig(:tuesday) } else { own_rig(:tuesday, false) }
 }
