@@ -1,4 +1,5 @@
 import ./staging { performed }
+import ./tape { yard }
 
 test "every day can be won with the furniture and the tape provided" {
   day = each(Day.all)
@@ -30,4 +31,9 @@ test "the proof's judges refuse a rig that loses, has other furniture, or is too
   var rig = house_rig(:monday)
   rig.thread(2, 0)
   expect not can_be_built(:monday, rig)
+}
+
+test "the house's rigs win with these yards suspended" {
+  expect Day.all.map(day => performed(day, house_rig(day)).suspended / yard)
+    == [12, 21, 29, 35, 41, 50, 68]
 }
