@@ -17,7 +17,9 @@ It's a web page of HTML and SVG, written in Stet. Stet's pages are experimental,
 - **Hurry** plays lunch four times as fast, and **Sound** turns on the band. Press either while rigging, or during the act.
 - You win if he finishes his coffee first. That takes as many yards suspended as the ticker prints during lunch. "Suspended" counts all the tape between the ticker and his hand, including any that's wound on something or has slumped to the floor.
 
-The foot of the poster says what each piece does. Falling tape tips a lever only once it has landed on the pan. Every day is open from the start. The prices are invented. Where the panel isn't beside the stage, as on a phone, the last price that he has read shows under the stage during an act.
+The foot of the poster says what each piece does. Every day is open from the start. The prices are invented. Where the panel isn't beside the stage, as on a phone, the last price that he has read shows under the stage during an act.
+
+**The lever** rings its bell as tape comes down on its pan from above, whether it sags or falls. Falling tape rings it as it meets the pan. Tape that's strung below the pan, or is hauled up through it, doesn't ring it. A slope that already passes under one rim has to come down on the middle.
 
 **Reset** sets up the day's opening rig, and **Show me a way** sets up the house's, which wins. A rig is your own unless it's exactly one of those two, in every place and turn. Any difference, however small, makes it yours, so the house's rig with one piece nudged counts as your own.
 
@@ -73,6 +75,7 @@ The proofs cover the game's rules, and not the page. That the page gives the rul
 | Prices arrive in order | No tape overtakes other tape (tape.stet). He reads the prices in the order printed, each when it reaches his hand, and none after the red one (broker.stet, act.stet), which is the day's only ruinous price (quotes.stet). | On each day, that every yard on the page shows its own price, and that only the ruinous one is marked red. That prices stay in the middle of their yards, and are upright on any yard that doesn't double back. That Chromium paints the ruinous one red, with its price showing, and no other (test/red.mjs). |
 | A bad enough price stops him | He's stopped exactly when the red quotation reaches his hand. A day is won only at the end of lunch, with him not yet stopped and with the yards that the bill asks for, and is never lost with that many. A verdict never changes (act.stet). | That his fork stops. |
 | Loops gather weight | Until a win's finale, a piece of any kind gives way once it has been weighed and found overloaded enough times in a row, unless tape is still dropping from another. No other piece does. As it falls, its two spans and its coil become one span, with no tape lost (contraption.stet). | That the pieces are weighed in every tick, and so that an overloaded one ever falls. What each kind bears, that it takes 50 ticks (a tick is a sixtieth of a second), and how a fall is drawn. |
+| The bell rings when tape comes down on the pan, and only then | Nothing. | On generated rigs, from the first fall to the end of lunch, that a lever tips in the tick that drawn tape comes down through the middle of its pan, and only as drawn tape comes down on some part of it. Before a fall, that a loop which sags to the middle has tipped it, and that none tips until tape is as low as its pan. |
 | The act ends | With any rig, it's over within 10 seconds of the time allowed for lunch, plus 4 for each piece. No tick can hang or panic (act.stet, bulk.stet). | That generated rigs end within 10 seconds of the verdict, that the page goes on playing ticks, and that drawing them doesn't hang or panic. |
 | Everything comes down on him anyway | Win or lose, the act isn't over until he has heard, and a set length of paper has followed the news (act.stet). On each day, a heap of that length tops his hat (coils.stet). | On generated rigs, that the final heap, which can be a little longer, tops it too, and that the furniture lands on him after a win. |
 | The same rig always runs the same way | Extra ticks change nothing once it's over (act.stet). The compiler checks that a tick uses no clock (act.stet), and that the page uses no random numbers (app.stet). | That a collapsing rig ends in the same picture at two frame rates, and when hurried. That hiding the tab pauses an act, and that rigging in another tab doesn't alter it. |

@@ -1,10 +1,11 @@
 // A rig in motion: how tape gathers in it, and what the weight of that tape does.
 import ./bulk { bulk, bulk_when_threaded, feeding_adds_no_bulk, joining_adds_no_bulk }
 import ./days { most_tape, most_ticks }
-import ./geometry { Point }
+import ./geometry { Point, path_start, to_units }
 import ./prop { Prop, fullest_coil, lamp_drop, lamp_trigger, patience, sweep_ticks }
 import ./rig { Rig, most_pieces, office_fills_up }
-import ./spans { Span, longest_span, props_of, spans_along }
+import ./sag { Sag }
+import ./spans { Span, lands_on, longest_span, props_of, spans_along }
 import ./tape { Tape, inch, yard }
 
 // Slack that nothing holds back is hauled toward the broker by this much in a tick.
@@ -39,7 +40,7 @@ pub type Contraption {
   // These limits keep its sums from overflowing.
   claim 0 <= @collapse <= @tick
     and @route.size <= @props.size <= most_pieces
-    and (@slip?.tick else 0) <= @tick
+    and 0 <= (@slip?.tick else 0) <= @tick
   claim every prop in @props { prop.strain <= @tick and (prop.started_at else 0) <= @tick }
   // Nothing adds furniture, or raises the limit on what it can keep in the air.
   claim every method {
@@ -95,11 +96,29 @@ pub fn Contraption.hanging(self, turn: Int) -> Int { @tape.held(span_stretch(tur
 pub fn Contraption.wound(self, turn: Int) -> Int { @tape.held(coil_stretch(turn)) }
 pub fn Contraption.slack(self, turn: Int) -> Int { @hanging(turn) - @spans[turn].taut }
 
+// How a span hangs: in one curve, or in two while it's dropping from a hook.
+pub fn Contraption.curves(self, turn: Int) -> List<Sag> {
+  span = @spans[turn]
+  length = to_units(@hanging(turn))
+  settled = Sag(span.from, span.to, length)
+  slip = @slip else return [settled]
+  if slip.turn != turn { return [settled] }
+
+  // The bit of tape that was on the hook falls to its place in the new loop.
+  time = F64(@tick - slip.tick) / F64(slip_ticks)
+  before = length * slip.part
+  landing = path_start(settled.path(), before).last() else span.from
+  falling = slip.hook.mix(landing, time * time)
+  [Sag(span.from, falling, before), Sag(falling, span.to, length - before)]
+}
+
 // A prop carries half of the span on each side of it.
 pub fn Contraption.load_on(self, index: Int) -> Int {
   turn = @route.find(index) else return 0
   (@hanging(turn) + @hanging(turn + 1)) / 2
 }
+
+fn Contraption.has_had_a_fall(self) -> Bool { @props.any(prop => prop.fell_at is not none) }
 
 spec fn Contraption.is_slipping(self) -> Bool {
   @slip is some(slip) and @tick < slip.tick + slip_ticks
@@ -158,10 +177,12 @@ pub fn Contraption.run(edit self, printed: Int) {
     prop.fell_at == (old @props)[index].fell_at or prop.strain >= patience
   }
 
+  before = copy self
   @tick += 1
   @feed(printed)
   @work_devices()
   @weigh()
+  if @has_had_a_fall() { @catch_tape(before) }
 }
 
 // Runs for one tick of the finale.
@@ -268,8 +289,11 @@ fn Contraption.work_devices(edit self) {
   claim every index, prop in @props { prop.kind == (old @props)[index].kind }
   claim old @has_lamp() or identical(@spans, old @spans)
 
-  for index in 0..@props.size {
-    if @props[index].kind == :lever { @try_lever(index) }
+  // Until something falls, tape can only have come down from where it was strung.
+  if not @has_had_a_fall() {
+    for index in 0..@props.size {
+      if @props[index].is_level_lever() and @is_pressed_on(@props[index].hook) { @tip(index) }
+    }
   }
 
   for turn in 0..@route.size {
@@ -278,8 +302,7 @@ fn Contraption.work_devices(edit self) {
 }
 
 // A lever rings its bell as it tips, and that wakes the clerk.
-fn Contraption.try_lever(edit self, index: Int) {
-  if @props[index].has_started() or not @is_pressed_on(@props[index].hook) { return }
+fn Contraption.tip(edit self, index: Int) {
   @props[index].start(@tick)
   for edit prop in @props {
     if prop.kind == :clerk { prop.start(@tick) }
@@ -288,11 +311,34 @@ fn Contraption.try_lever(edit self, index: Int) {
 
 fn Contraption.is_pressed_on(self, pan: Point) -> Bool {
   for turn, span in @spans {
-    is_dropping = @slip is some(slip) and slip.turn == turn and @tick < slip.tick + slip_ticks
-    if not is_dropping and span.presses_on(pan, @hanging(turn)) { return true }
+    if span.presses_on(pan, @hanging(turn)) { return true }
   }
 
   false
+}
+
+// After a fall, tape can be anywhere, so a lever goes by how it has moved since the tick before.
+fn Contraption.catch_tape(edit self, before: Contraption) {
+  claim never panics
+
+  if not @props.any(prop => prop.is_level_lever()) { return }
+
+  // Spans are paired by the hook that they lead to, so one that has just begun to drop is paired
+  // with both that it was made from.
+  var moves = List<(List<Sag>, List<Sag>)>(), was = List<Sag>()
+  for turn in 0..before.spans.size {
+    was.append(before.curves(turn))
+    if moves.size < @spans.size and before.route.get(turn) == @route.get(moves.size) {
+      moves.push((replace(edit was, []), @curves(moves.size)))
+    }
+  }
+
+  for index in 0..@props.size {
+    lever = copy @props[index]
+    if lever.is_level_lever() and moves.any(((from, to)) => lands_on(lever.hook, from, to)) {
+      @tip(index)
+    }
+  }
 }
 
 // A lamp sinks only while there's slack on both sides, so that it never stretches the tape.

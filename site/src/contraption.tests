@@ -132,7 +132,8 @@ test "a loop tips a lever that's close under a steep span" {
 test "tape that drops from a toppled hat stand tips a lever as it lands, and not before" {
   var machine = strung([(:pulley, 186, 80), (:hat_stand, 290, 310), (:lever, 400, 500)])
   while machine.slip is none { machine.run(inch) }
-  run_for(edit machine, 23)
+  run_for(edit machine, 18)
+  expect machine.curves(1)[1].lowest_between(376.0, 424.0).map(y => y.round()) == 499.0
   expect not machine.props[2].has_started()
   machine.run(inch)
   expect machine.props[2].has_started()

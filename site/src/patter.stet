@@ -100,7 +100,7 @@ pub fn causes(act: Act) -> List<Text> {
 }
 
 // Returns when the bell woke a threaded clerk, if that was before the news, and before any fall of
-// his. Within a tick, the tape moves first, then the bell rings, and then things fall.
+// his. A bell that rings in the very tick of his fall still wakes him.
 fn clerk_woken_at(act: Act) -> Int? {
   clerk = act.machine.props[try act.rig.route.first_where(at => act.rig.pieces[at].kind == :clerk)]
   tick = try clerk.started_at

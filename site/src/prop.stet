@@ -39,6 +39,8 @@ pub fn Prop.new(piece: Piece) -> Prop {
 
 pub fn Prop.has_started(self) -> Bool { @started_at is not none }
 
+pub fn Prop.is_level_lever(self) -> Bool { @kind == :lever and not @has_started() }
+
 // Nothing starts twice.
 pub fn Prop.start(edit self, tick: Int) { @started_at = @started_at else tick }
 

@@ -1,9 +1,8 @@
 // Where in the room each yard of the tape is.
 import ./act { Act }
 import ./coils
-import ./contraption { Contraption, slip_ticks, span_stretch }
+import ./contraption { Contraption, span_stretch }
 import ./geometry { Point, distance, path_length, path_start, to_units }
-import ./sag { Sag }
 import ./tape { yard }
 
 // One yard, which bears one quotation. Its path runs toward the broker. The newest may be short.
@@ -71,18 +70,12 @@ fn stretch_path(machine: Contraption, stretch: Int) -> List<Point> {
 }
 
 fn span_path(machine: Contraption, turn: Int) -> List<Point> {
-  span = machine.spans[turn]
-  length = to_units(machine.hanging(turn))
+  curves = machine.curves(turn)
 
   // In a rig that's too long for the morning's tape, that ends partway across.
-  settled = path_start(Sag(span.from, span.to, length).path(), length)
-  slip = machine.slip else return settled
-  if slip.turn != turn { return settled }
+  if curves is [settled] {
+    return path_start(settled.path(), to_units(machine.hanging(turn)))
+  }
 
-  // The bit of tape that was on the hook falls to its place in the new loop.
-  time = F64(machine.tick - slip.tick) / F64(slip_ticks)
-  before = length * slip.part
-  landing = path_start(settled, before).last() else span.from
-  falling = slip.hook.mix(landing, time * time)
-  Sag(span.from, falling, before).path() + Sag(falling, span.to, length - before).path()
+  curves.flat_map(curve => curve.path())
 }

@@ -45,7 +45,24 @@ pub fn Sag.lowest_between(self, left: F64, right: F64) -> F64? {
   @at(@bottom().clamp(min(one, other), max(one, other)).clamp(0.0, 1.0)).y
 }
 
+// Does the same for tape that hangs in several curves, one after another. Where it doubles back,
+// each strand has a level of its own.
+pub fn strands_between(curves: [Sag], left: F64, right: F64) -> List<F64> {
+  var levels = List<F64>(), is_leftward = false
+  for curve in curves {
+    level = curve.lowest_between(left, right) else continue
+    goes_on = (curve.to.x < curve.from.x) == is_leftward
+    so_far = if goes_on { levels.pop() } else { none }
+    levels.push(max(level, so_far else level))
+    is_leftward = curve.to.x < curve.from.x
+  }
+
+  levels
+}
+
 pub fn Sag.path(self) -> List<Point> {
+  claim result.size > 0
+
   steps = 36
   List.filled_by(steps + 1, step => @at(F64(step) / F64(steps)))
 }
