@@ -1,6 +1,6 @@
 // The rigger's five buttons stay under the finger.
 import test_tabs { BrowserTab, css, open_blank_tab, wait }
-import ./audience { choose_day, handle, running_order, turns }
+import ./audience { choose_day, handle, open_page, running_order, toggle, turns, windows }
 
 with test_tabs
 
@@ -42,4 +42,36 @@ test "eleven taps on one spot of Hint build Black Tuesday's house rig" {
   choose_day(tab, 29)
   keep_tapping(tab, "Hint", each(0.1, 0.5, 0.9), 11)
   expect running_order(tab).size == 10 and tab.is_disabled("Hint")
+}
+
+// Between them these add and remove rows, marks, the instructions, a sentence and a warning.
+const presses: List<Text> = [
+  "Undo", "Hint", "Hint", "Hint", "Hint", "Show me a way", "My rig", "Reset", "Undo",
+  "Show me a way", "Undo", "Reset",
+]
+
+test "in any window, however it's scrolled, no press moves any of the buttons" {
+  set_time_limit(120s)
+  (width, height) = each(windows + [(390, 844), (844, 390), (820, 1180)])
+  tab = open_page()
+  tab.resize(width, height)
+  choose_day(tab, each(21, 29))
+  buttons = css(".tools button")
+
+  // The buttons are at the foot of the window, and then as near to its top as the page allows.
+  for is_at_top in [false, true] {
+    tab.click("Show me a way")
+    toggle(tab, ["Pulley"])
+    tools = tab.bounding_box(css(".tools"))
+    wanted = if is_at_top { 0.0 } else { F64(height) - tools.height - 1.0 }
+    tab.scroll_by(css("html"), 0.0, (tools.y - wanted).floor())
+    wait(600ms)
+
+    places = tab.bounding_boxes(buttons)
+    for label in presses {
+      if tab.is_disabled(label) { continue }
+      tab.click(label)
+      expect tab.bounding_boxes(buttons) == places
+    }
+  }
 }
