@@ -23,6 +23,8 @@ The foot of the poster says what each piece does. Every day is open from the sta
 
 **Reset** sets up the day's opening rig, and **Show me a way** sets up the house's, which wins. A rig is your own unless it's exactly one of those two, in every place and turn. Any difference, however small, makes it yours, so the house's rig with one piece nudged counts as your own.
 
+A press of Reset, Show me a way, Hint, My rig or Undo leaves all five where they are on the screen. Where the panel is under the stage, they're above the introduction and the running order.
+
 Whenever Reset, Show me a way or **My rig** replaces your own rig, that rig is put aside and saved. Each day keeps only the latest. My rig brings it back, and is disabled when nothing is put aside or the same rig is on stage. So after a press of any of those three, the rig that you had is one press away, even after a reload. Undo takes back a press whole: both the rig on stage and the one put aside.
 
 A win earns a star and a record only if the act began with your own rig. After a win with the house's, the notice says so. Records that are already saved stay, however they were won.
@@ -94,6 +96,7 @@ These rules hold for rigging and saving:
 | The estimate is as described above | Just the threaded pieces are estimated. One is marked overloaded exactly when its estimated load is more than it bears. Only drums and clerks wind, and at most ten yards. Each figure is rounded as described (estimate.stet). | The loads, windings and room themselves, and which pieces are doubtful, against a plain model on generated rigs. That the rows, the bill and the notices fit, in eight windows. |
 | A replaced rig is one press away | After Reset, Show me a way or My rig, the rig that was on stage is still there, or one of the three brings it back. Only your own rig is ever put aside (day_rigs.stet). | That it outlasts a reload, and what Undo does, partly on generated steps in two tabs. |
 | A hint places one piece | There's a hint for any rig but the house's. It's about the first piece that's out of place or out of turn, and changes no other. Either that piece ends in the house's place and at the house's turn, or nothing changes, and the piece that's blamed really is in the way (hint.stet). | The sentence's words, including the names in it, and when it shows. That one Undo takes back one hint, and that no rig is put aside, partly on random steps in two tabs. That the sentence, ten rows and the buttons fit in nine windows, though a phone has to scroll to them. |
+| A second tap on the same spot presses the same button | Nothing. | On two days, in eleven windows, with the buttons scrolled to the top and to the foot, that a press of any of the five moves none. |
 | Only your own rig earns a star | A win with the house's rig or the opening one leaves the day's record as it was. Any other win leaves a record, and none lowers one (book.stet). | That records outlast a reload, and that a win which earns nothing saves nothing. |
 | A tab doesn't write over a rig that it hasn't seen | A change is refused if the day's saved rigs aren't the ones that it was made from (day_rigs.stet). | That the page reads the save again before each change. |
 | Work on one day never costs another's star or rigs | Nothing, since it depends on the browser's keys. | On every day, with a win and each button, that saves about different things never write to the same key. That two real windows can win and rig at once (test/windows.mjs). |

@@ -28,3 +28,10 @@
   dl > * { padding-block: 1px; border: 0 }
   kbd kbd { border-color: var(--ink); background: var(--paper); color: var(--ink) }
 }
+
+/* Under the buttons there's always a window's height of page, counting the rest of the panel.
+   Otherwise, at the page's foot, the browser would scroll them down as rows went. */
+@media (max-width: 960px) {
+  .company { display: flex; flex-direction: column; min-height: calc(100vh - 160px) }
+  .company ul { flex: 1; align-content: space-evenly }
+}

@@ -91,6 +91,10 @@
   .lettering { height: 6.2cqw; filter: drop-shadow(2px 2px 0 var(--ink)) }
   b { display: block; color: #ffd96a; font-size: 1.3em; font-style: normal }
   .caution { color: #ffd96a; font-style: normal; font-weight: bold }
+
+  /* It keeps room for its longest boast, since a change in its height would move the buttons. */
+  &::before { content: attr(data-longest-boast); visibility: hidden; font-style: italic }
+  &::before, .boast { grid-area: 1 / 1 }
 }
 
 .last-price {

@@ -52,6 +52,8 @@ const presses: List<Text> = [
 
 test "in any window, however it's scrolled, no press moves any of the buttons" {
   set_time_limit(120s)
+
+  // The tablet is tall enough to show the buttons with the page's foot.
   (width, height) = each(windows + [(390, 844), (844, 390), (820, 1180)])
   tab = open_page()
   tab.resize(width, height)
@@ -74,4 +76,15 @@ test "in any window, however it's scrolled, no press moves any of the buttons" {
       expect tab.bounding_boxes(buttons) == places
     }
   }
+}
+
+// A window this narrow stands for a phone with large type.
+test "a boast that takes two lines moves no button" {
+  tab = open_page()
+  tab.resize(200, 900)
+  choose_day(tab, 23)
+  (places, one_line) = (tab.bounding_boxes(css(".tools button")), tab.bounding_box(css(".boast")))
+  tab.click("Show me a way")
+  expect tab.bounding_box(css(".boast")).height > one_line.height
+  expect tab.bounding_boxes(css(".tools button")) == places
 }

@@ -324,7 +324,12 @@ test "in any window, the sentence, all ten rows and all the buttons fit" {
     expect last_row.y + last_row.height <= order.y + order.height
 
     // Beside the stage they need no scrolling, and under it they're on the screen together.
-    top = if width > 960 { tab.bounding_box(css("html")).y } else { parts[0].y }
+    top = if width > 960 {
+      tab.bounding_box(css("html")).y
+    } else {
+      parts.map(part => part.y).min() else 0.0
+    }
+
     expect parts.all(part => part.y + part.height - top <= F64(height))
   }
 }

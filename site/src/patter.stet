@@ -47,6 +47,10 @@ pub table billing(yards: Int) -> Str {
   else    => "In defiance of Nature and the Exchange,"
 }
 
+pub const longest_billing = billing(60)
+
+expect billing(each(0..100)).size <= longest_billing.size
+
 // Tells of the pieces that have the gravest mark, if any is marked.
 pub fn warning(rig: Rig, estimate: Estimate) -> Text? {
   for mark in Mark.all {

@@ -24,7 +24,7 @@ pub view Billing() {
   live words = if show.is_rigging { "Room for {@yards} yards" } else { "{@yards} yards suspended" }
   live warning = if show.is_rigging { patter.warning(rigging.rig, rigging.estimate) } else { none }
 
-  <p class="billing">
+  <p class="billing" data-longest-boast={patter.longest_billing}>
     <i class="boast">
       // A screen reader announces each warning, but not each boast.
       <span class="caution" aria-live="polite">{@warning else ""}</span>
