@@ -261,3 +261,20 @@ test "rings and marks follow a drag, even of a piece that's threaded out of its 
   tab.press("escape")
   expect mark_on(tab, "Hat stand 2") is none
 }
+
+test "an arrow key takes a piece past a long row of others, and back" {
+  tab = open_page()
+  choose_day(tab, 29)
+  for (name, key, presses) in [
+    ("Ceiling fan 1", "right", 18), ("Ceiling fan 2", "left", 18), ("Drum 2", "left", 25),
+    ("Drum 1", "right", 30),
+  ] {
+    for _ in 0..presses { tab.press_in(handle(name), key) }
+  }
+
+  expect place_of(tab, "Drum 1") == "translate(390 140)"
+  tab.press_in(handle("Drum 1"), "right")
+  expect place_of(tab, "Drum 1") == "translate(840 140)"
+  tab.press_in(handle("Drum 1"), "left")
+  expect place_of(tab, "Drum 1") == "translate(390 140)"
+}
