@@ -67,6 +67,15 @@ pub fn Rig.move(edit self, index: Int, x: Int, y: Int) {
   @pieces[index] = moved
 }
 
+spec fn Rig.has_room_at(self, index: Int, x: Int, y: Int) -> Bool {
+  require 0 <= index < @pieces.size
+
+  // Nothing can stand outside the room.
+  if not (0 <= x <= 1200 and 0 <= y <= 660) { return false }
+  moved = Piece { kind: @pieces[index].kind, x, y }
+  moved.is_in_bounds() and every at, other in @pieces { at == index or are_apart(other, moved) }
+}
+
 // Moves a piece by one step, or by as many as it takes to get past whatever is in the way.
 pub fn Rig.nudge(edit self, index: Int, right: Int, down: Int) {
   require 0 <= index < @pieces.size
@@ -74,6 +83,18 @@ pub fn Rig.nudge(edit self, index: Int, right: Int, down: Int) {
   // It keeps to the line that it's pushed along.
   claim if right == 0 { @pieces[index].x == old @pieces[index].x }
   claim if down == 0 { @pieces[index].y == old @pieces[index].y }
+
+  // If any step along that line is free, however far off, it goes to the first that is.
+  spec from = (old @pieces)[index]
+  claim every steps: Int {
+    if (right == 0) != (down == 0)
+        and steps >= 1
+        and (old self).has_room_at(index, from.x + right * steps, from.y + down * steps) {
+      any taken in 1..=steps {
+        @pieces[index].x == from.x + right * taken and @pieces[index].y == from.y + down * taken
+      }
+    }
+  }
 
   start = copy @pieces[index]
   for steps in 1..=40 {
