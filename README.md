@@ -11,7 +11,7 @@ It's a web page of HTML and SVG, written in Stet. Stet's pages are experimental,
 
 ## How to play
 
-- **Click** a piece of furniture to thread it next, or **pull the tape** over its hook. Click again to unthread it. **Drag** a piece to move it, or a row of the running order to change its turn. With a keyboard, Tab to a piece and use the arrows and Enter.
+- **Click** a piece of furniture to thread it next, or **pull the tape** over its hook. Click again to unthread it. **Drag** a piece to move it, or a row of the running order to change its turn. With a keyboard, Tab to a piece and use the arrows and Enter. An arrow takes it past any others that are in the way.
 - You thread with the tape that was printed that morning. If that doesn't reach his hand, the ticker won't start.
 - **Start the ticker.** The red quotation is printed first. Loops gather along the dotted lines, and a piece that carries more than it bears gives way.
 - **Hurry** plays lunch four times as fast, and **Sound** turns on the band. Press either while rigging, or during the act.
@@ -92,7 +92,7 @@ These rules hold for rigging and saving:
 | Rule | Proved | Only tested |
 |-|-|-|
 | A rig is always a possible one | Its pieces are in bounds, their hooks are apart, and none is threaded twice (rig.stet). A saved rig is checked against those rules each time it's read. | |
-| Moving and threading do what you ask | A dragged piece goes to the nearest spot that's allowed, unless another piece is in the way there. Threading or unthreading one piece leaves the others in order (furniture.stet, rig.stet). | That an arrow key moves a piece, and takes it past any that's in the way. |
+| Moving and threading do what you ask | A dragged piece goes to the nearest spot that's allowed, unless another piece is in the way there. If any step along an arrow key's line is free, however far off, the piece goes to the first that is. Threading or unthreading one piece leaves the others in order (furniture.stet, rig.stet). | That each arrow key asks for a step of the right size and direction. |
 | The estimate is as described above | Just the threaded pieces are estimated. One is marked overloaded exactly when its estimated load is more than it bears. Only drums and clerks wind, and at most ten yards. Each figure is rounded as described (estimate.stet). | The loads, windings and room themselves, and which pieces are doubtful, against a plain model on generated rigs. That the rows, the bill and the notices fit, in eight windows. |
 | A replaced rig is one press away | After Reset, Show me a way or My rig, the rig that was on stage is still there, or one of the three brings it back. Only your own rig is ever put aside (day_rigs.stet). | That it outlasts a reload, and what Undo does, partly on generated steps in two tabs. |
 | A hint places one piece | There's a hint for any rig but the house's. It's about the first piece that's out of place or out of turn, and changes no other. Either that piece ends in the house's place and at the house's turn, or nothing changes, and the piece that's blamed really is in the way (hint.stet). | The sentence's words, including the names in it, and when it shows. That one Undo takes back one hint, and that no rig is put aside, partly on random steps in two tabs. That the sentence, ten rows and the buttons fit in nine windows, though a phone has to scroll to them. |

@@ -1,6 +1,6 @@
 // A rig is what the player builds: where the furniture stands, and how the tape is threaded.
 import json { Json }
-import ./furniture { Kind, Piece, are_apart, hand, spout }
+import ./furniture { Kind, Piece, are_apart, hand, room_width, spout }
 import ./geometry { Point, distance, to_tape }
 
 // `route` has the places in `pieces` of those that the tape goes round, starting from the ticker.
@@ -67,6 +67,9 @@ pub fn Rig.move(edit self, index: Int, x: Int, y: Int) {
   @pieces[index] = moved
 }
 
+// Even the shortest steps cross the room in this many.
+const most_steps = room_width.to_int_clamped()
+
 spec fn Rig.has_room_at(self, index: Int, x: Int, y: Int) -> Bool {
   require 0 <= index < @pieces.size
 
@@ -97,7 +100,13 @@ pub fn Rig.nudge(edit self, index: Int, right: Int, down: Int) {
   }
 
   start = copy @pieces[index]
-  for steps in 1..=40 {
+  for steps in 1..=most_steps {
+    invariant identical(self, old self)
+    invariant every tried in 1..steps {
+      (right == 0 and down == 0)
+        or not @has_room_at(index, start.x + right * tried, start.y + down * tried)
+    }
+
     next = start.moved_toward(start.x + right * steps, start.y + down * steps)
     if (right == 0 and next.x != start.x) or (down == 0 and next.y != start.y) { return }
     @move(index, next.x, next.y)
