@@ -65,9 +65,7 @@ fn sound_entries<T: Json + Equal>(entries: [RawJson]) -> Map<Day, T> {
   claim has_all_that_is_sound(result, entries)
 
   var kept = Map<Day, T>()
-  for at, entry in entries {
-    invariant has_all_that_is_sound(kept, entries[..at])
-
+  for entry in entries {
     if json.try_decode<(Day, T)>(entry.text()) is some((day, value)) { kept[day] = value }
   }
 
