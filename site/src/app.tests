@@ -1,6 +1,6 @@
 // These hold the page itself to the rules in SPEC.md.
 import test_tabs { BrowserTab, css, open_tab, wait }
-import ./audience { choose_day, handle, open_page, toggle }
+import ./audience { choose_day, handle, open_page, press_arrow, toggle }
 
 with test_tabs
 
@@ -68,7 +68,7 @@ test "a hook's ring shows the weight on it, and warns before it gives way" {
 
   // A loop from the ceiling is too much for it.
   toggle(tab, ["Hat stand 1", "Pulley", "Hat stand 1"])
-  for _ in 0..12 { tab.press_in(handle("Pulley"), "left") }
+  press_arrow(tab, "Pulley", "left", 12)
   tab.click("Start the ticker")
   expect test_tabs.becomes_true(10s, () => tab.count(css(".strained")) == 1)
   wait(1s)

@@ -1,5 +1,5 @@
 // Helpers for tests that use the page.
-import test_tabs { BrowserTab, css, open_tab }
+import test_tabs { BoundingBox, BrowserTab, becomes_true, css, open_tab }
 import ./days { Day }
 
 // Points at a spot in the room, in the picture's own units.
@@ -12,13 +12,35 @@ pub fn place_of(tab: BrowserTab, name: Str) -> Text {
 // Returns the number on each piece's hook, which is blank for one that isn't threaded.
 pub fn turns(tab: BrowserTab) -> List<Text> { tab.texts(css(".handle")) }
 
+// The rig on stage, as each piece's place and the number on its hook.
+pub type Picture = List<(Text, Text)>
+
+pub fn picture(tab: BrowserTab) -> Picture {
+  numbers = turns(tab)
+  List.filled_by(numbers.size, at => {
+    // The handles are the last things in the scene.
+    piece = css(".handle:nth-last-child({numbers.size - at})")
+    (tab.attribute(piece, "transform") else panic("a piece has no place"), numbers[at])
+  })
+}
+
+pub const mondays_house: Picture = [
+  ("translate(300 310)", "1"), ("translate(560 80)", "2"), ("translate(810 310)", "3"),
+]
+
 pub fn running_order(tab: BrowserTab) -> List<Text> { tab.texts(css(".stop span")) }
 
 // Returns each row's load, mark and winding.
-pub fn figures(tab: BrowserTab) -> List<Text> { tab.texts(css(".stop small")) }
+pub fn row_figures(tab: BrowserTab) -> List<Text> { tab.texts(css(".stop small")) }
 
 // Returns the bill's boast or warning, and its yards.
 pub fn bill(tab: BrowserTab) -> List<Text> { tab.texts(css(".boast, .billing strong")) }
+
+// Waits for the act to end, and returns the notice's heading and then its sentences.
+pub fn notice_at_the_end(tab: BrowserTab) -> List<Text> {
+  expect becomes_true(40s, () => tab.count(css(".notice")) == 1)
+  tab.texts(css(".notice :is(h2, p)"))
+}
 
 // Few frames make for quick tests, and the act is the same at any rate.
 pub fn open_page() -> BrowserTab {
@@ -33,18 +55,38 @@ pub fn toggle(tab: BrowserTab, names: [Str]) {
   for name in names { tab.press_in(handle(name), "enter") }
 }
 
+pub fn press_arrow(tab: BrowserTab, name: Str, arrow: Str, presses: Int) {
+  for _ in 0..presses { tab.press_in(handle(name), arrow) }
+}
+
 pub fn handle(name: Str) -> Text { css(".handle[aria-label='{name}']") }
+
+pub fn expect_no_overlap(boxes: [BoundingBox]) {
+  for at, box in boxes { expect not boxes[..at].any(other => other.overlaps(box)) }
+}
+
+pub const phone = (390, 844)
 
 // Desktops and phones, among them the narrowest window that each of the poster's layouts is used
 // in.
 pub const windows: List<(Int, Int)> = [
-  (1920, 1080), (1440, 900), (1366, 650), (1181, 760), (961, 700), (641, 900), (390, 800),
+  (1920, 1080),
+  (1440, 900),
+  (1366, 650),
+  (1181, 760),
+  (961, 700),
+  (641, 900),
+  phone,
+  (390, 800),
   (320, 640),
 ]
 
 // All that a browser has stored for the page, by key.
 pub type Stored = Map<Text, Text>
 
+// The keys are spelled out apart from the page's own, so that a change to those fails the tests.
+pub const old_save_key = "uninformed-broker"
+pub const last_day_key = "uninformed-broker/last-day"
 pub fn rigs_key(day: Day) -> Text { "uninformed-broker/{day.name}/rigs" }
 pub fn record_key(day: Day) -> Text { "uninformed-broker/{day.name}/record" }
 

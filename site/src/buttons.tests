@@ -1,13 +1,13 @@
 // The rigger's five buttons stay under the finger.
 import test_tabs { BrowserTab, css, open_blank_tab, wait }
-import ./audience { choose_day, handle, open_page, running_order, toggle, turns, windows }
+import ./audience { choose_day, handle, open_page, phone, running_order, toggle, turns, windows }
 
 with test_tabs
 
 fn open_phone() -> BrowserTab {
   tab = open_blank_tab()
   tab.add_touch_screen()
-  tab.resize(390, 844)
+  tab.resize(phone.0, phone.1)
   tab.visit("/")
   tab.set_frame_rate(5)
   tab
@@ -54,7 +54,7 @@ test "in any window, however it's scrolled, no press moves any of the buttons" {
   set_time_limit(120s)
 
   // The tablet is tall enough to show the buttons with the page's foot.
-  (width, height) = each(windows + [(390, 844), (844, 390), (820, 1180)])
+  (width, height) = each(windows + [(844, 390), (820, 1180)])
   tab = open_page()
   tab.resize(width, height)
   choose_day(tab, each(21, 29))

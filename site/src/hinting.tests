@@ -2,8 +2,9 @@
 import random
 import test_tabs { BrowserTab, css, wait }
 import ./audience {
-  bill, choose_day, figures, handle, open_page, place_of, point_in_room, running_order, store_all,
-  stored_in, toggle, turns, windows,
+  bill, choose_day, expect_no_overlap, handle, mondays_house, open_page, picture, place_of,
+  point_in_room, press_arrow, row_figures, running_order, store_all, stored_in, toggle, turns,
+  windows,
 }
 import ./days { Day }
 import ./patter { introduction }
@@ -57,7 +58,7 @@ test "two hints mend a rig that's too long, and it's still the player's own" {
   tab.click("Hint")
   expect places(tab) == ["translate(300 310)", "translate(560 80)", as_found[2]]
   expect running_order(tab) == mondays_pieces
-  expect figures(tab) == ["3.1 of 4 yd", "4.3 of 7 yd", "3.8 of 4 yd"]
+  expect row_figures(tab) == ["3.1 of 4 yd", "4.3 of 7 yd", "3.8 of 4 yd"]
 
   tab.click("Start the ticker")
   wait(21s)
@@ -105,7 +106,7 @@ test "the lever is only moved" {
   tab.click("Show me a way")
   order = running_order(tab)
   expect tab.is_disabled("Hint")
-  for _ in 0..10 { tab.press_in(handle("Lever"), "up") }
+  press_arrow(tab, "Lever", "up", 10)
   tab.click("Hint")
   expect_sentence(tab, "The management has placed Lever.")
   expect place_of(tab, "Lever") == "translate(690 480)" and running_order(tab) == order
@@ -129,8 +130,8 @@ test "a piece that's in its place is only threaded" {
 
 test "a hint says which piece is in the way, and changes nothing until that's moved" {
   tab = open_page()
-  for _ in 0..20 { tab.press_in(handle("Hat stand 1"), "right") }
-  for _ in 0..38 { tab.press_in(handle("Hat stand 2"), "left") }
+  press_arrow(tab, "Hat stand 1", "right", 20)
+  press_arrow(tab, "Hat stand 2", "left", 38)
   expect place_of(tab, "Hat stand 2") == "translate(280 310)"
   saved = stored_in(tab)
   for _ in 0..2 {
@@ -142,7 +143,7 @@ test "a hint says which piece is in the way, and changes nothing until that's mo
   tab.click("Undo")
   expect place_of(tab, "Hat stand 2") == "translate(290 310)"
   expect_introduction(tab, :monday)
-  for _ in 0..7 { tab.press_in(handle("Hat stand 2"), "right") }
+  press_arrow(tab, "Hat stand 2", "right", 7)
   tab.click("Hint")
   expect_sentence(tab, "The management has placed Hat stand 1.")
   expect places(tab) == ["translate(300 310)", as_found[1], "translate(360 310)"]
@@ -227,16 +228,6 @@ test "the keys go on working when the last hint disables the button that has the
 // Hints come up more often than the rest, so that some runs get as far as the house's rig.
 type Deed = hint | two_hints | thread | move | undo | reset
 
-// Each piece's place, and its turn.
-fn picture(tab: BrowserTab) -> List<(Text, Text)> {
-  (stood, numbers) = (places(tab), turns(tab))
-  List.filled_by(3, at => (stood[at], numbers[at]))
-}
-
-const mondays_house: List<(Text, Text)> = [
-  ("translate(300 310)", "1"), ("translate(560 80)", "2"), ("translate(810 310)", "3"),
-]
-
 test "in two tabs, a hint shows in both, and its sentence only where it was the last change" {
   set_time_limit(120s)
   pages = [open_page(), open_page()]
@@ -292,8 +283,8 @@ fn hint_on_black_tuesday(tab: BrowserTab, is_blocked: Bool) {
   choose_day(tab, 29)
   tab.click("Show me a way")
   if is_blocked {
-    for _ in 0..13 { tab.press_in(handle("Ceiling fan 1"), "up") }
-    for _ in 0..33 { tab.press_in(handle("Ceiling fan 2"), "left") }
+    press_arrow(tab, "Ceiling fan 1", "up", 13)
+    press_arrow(tab, "Ceiling fan 2", "left", 33)
   } else {
     toggle(tab, ["Drum 2"])
   }
@@ -313,13 +304,13 @@ test "in any window, the sentence, all ten rows and all the buttons fit" {
   set_time_limit(120s)
   tab = open_page()
   hint_on_black_tuesday(tab, each(false, true))
-  for (width, height) in windows + [(390, 844)] {
+  for (width, height) in windows {
     tab.resize(width, height)
     expect not tab.overflows_horizontally(css("html, .introduction, .order, .tools, .tools *"))
 
     parts = tab.bounding_boxes(css(".introduction, .order li, .tools button"))
     expect parts.size == 1 + 10 + 7
-    for at, part in parts { expect not parts[..at].any(other => other.overlaps(part)) }
+    expect_no_overlap(parts)
     (order, last_row) = (tab.bounding_box(css(".order")), parts[10])
     expect last_row.y + last_row.height <= order.y + order.height
 

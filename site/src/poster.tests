@@ -1,5 +1,8 @@
 import test_tabs { BrowserTab, css, wait }
-import ./audience { bill, choose_day, handle, open_page, toggle, turns, windows }
+import ./audience {
+  bill, choose_day, expect_no_overlap, handle, notice_at_the_end, open_page, phone, press_arrow,
+  toggle, turns, windows,
+}
 import ./staging { played_out }
 
 with test_tabs
@@ -103,18 +106,13 @@ test "the bill names or counts the overloaded, and tells of the doubtful only if
   tab.click("Show me a way")
 
   // Lamp 1 stays doubtful throughout.
-  for _ in 0..3 { tab.press_in(handle("Hat stand 2"), "right") }
+  press_arrow(tab, "Hat stand 2", "right", 3)
   expect bill(tab)[0] == "Hat stand 2 is overloaded"
-  for _ in 0..3 { tab.press_in(handle("Lamp 2"), "left") }
+  press_arrow(tab, "Lamp 2", "left", 3)
   expect bill(tab)[0] == "2 pieces are overloaded"
   tab.click("Show me a way")
   toggle(tab, ["Lamp 2"])
   expect bill(tab)[0] == "Lamp 1 is doubtful"
-}
-
-fn notice_at_the_end(tab: BrowserTab) -> List<Text> {
-  expect test_tabs.becomes_true(40s, () => tab.count(css(".notice")) == 1)
-  tab.texts(css(".notice :is(h2, p)"))
 }
 
 test "a loss is given its mishap and then its room, by the rig that the act began with" {
@@ -143,7 +141,7 @@ test "a win is given no cause, and its record is what was suspended and not the 
 test "with just the room that's wanted and no mishap, the tape was too slow" {
   tab = open_page()
   toggle(tab, ["Pulley", "Hat stand 2"])
-  for _ in 0..10 { tab.press_in(handle("Pulley"), "down") }
+  press_arrow(tab, "Pulley", "down", 10)
   expect bill(tab)[1] == "Room for 12 yards"
   tab.click("Start the ticker")
   expect notice_at_the_end(tab) == [
@@ -159,7 +157,7 @@ test "the lever's place doesn't change the estimate, and its bell is told of if 
   choose_day(tab, 24)
   tab.click("Show me a way")
   (key, presses) = each(("up", 10), ("right", 15))
-  for _ in 0..presses { tab.press_in(handle("Lever"), key) }
+  press_arrow(tab, "Lever", key, presses)
   expect bill(tab)[1] == "Room for 36 yards"
   expect tab.texts(css(".stop small")).last() == "2.7 of 5 yd winds 6.0"
 
@@ -190,16 +188,15 @@ test "Black Tuesday's doubtful lamps outlast lunch" {
 // Each has to be on the screen whole, and clear of the others.
 fn expect_in_view(tab: BrowserTab, window: (Int, Int), selectors: [Str]) {
   boxes = selectors.map(selector => tab.bounding_box(css(selector)))
-  for at, box in boxes {
+  expect_no_overlap(boxes)
+  for box in boxes {
     expect 0.0 <= box.x < box.x + box.width <= F64(window.0)
     expect 0.0 <= box.y < box.y + box.height <= F64(window.1)
-    expect not boxes[..at].any(other => other.overlaps(box))
   }
 }
 
 test "on a phone, the warning, the room and then the last price are in view with the stage" {
   set_time_limit(120s)
-  phone = (390, 844)
   tab = open_page()
   tab.resize(phone.0, phone.1)
   expect_in_view(tab, phone, [".masthead", ".stage", ".caution", ".billing strong", "#start"])
@@ -233,13 +230,13 @@ test "in any window, a loss's notice shows whole, and clear of the bill, the pri
   if date == 24 {
     choose_day(tab, 24)
     tab.click("Show me a way")
-    for _ in 0..10 { tab.press_in(handle("Lever"), "up") }
+    press_arrow(tab, "Lever", "up", 10)
     if causes == 3 { toggle(tab, ["Hat stand 1", "Hat stand 2"]) }
   }
 
   for label in ["Hurry", "Start the ticker"] { tab.click(label) }
   expect notice_at_the_end(tab).size == 2 + causes
-  for window in windows + [(390, 844)] {
+  for window in windows {
     tab.resize(window.0, window.1)
     expect is_within(tab, ".notice :is(svg, p, button)", ".notice")
     expect is_within(tab, ".notice", if window.0 > 640 { ".stage" } else { ".ring" })
@@ -261,13 +258,12 @@ test "in any window, the bill has room for the longest warning, and no mark touc
   expect bill(tab)[0] == "Ceiling fan 2 is overloaded"
 
   // This is as near to that fan as a piece can be.
-  for _ in 0..9 { tab.press_in(handle("Pulley 2"), "right") }
-  for _ in 0..8 { tab.press_in(handle("Pulley 2"), "up") }
+  press_arrow(tab, "Pulley 2", "right", 9)
+  press_arrow(tab, "Pulley 2", "up", 8)
   for window in windows {
     tab.resize(window.0, window.1)
     expect is_within(tab, ".caution, .billing svg, .wanted", ".billing")
-    parts = tab.bounding_boxes(css(".caution, .billing svg, .wanted, .mark, .free-hook"))
-    for at, part in parts { expect not parts[..at].any(other => other.overlaps(part)) }
+    expect_no_overlap(tab.bounding_boxes(css(".caution, .billing svg, .wanted, .mark, .free-hook")))
   }
 }
 

@@ -1,6 +1,6 @@
 import json
 import test_tabs { BrowserTab, css }
-import ./audience { Stored, choose_day, open_on, record_key, rigs_key }
+import ./audience { Stored, choose_day, last_day_key, old_save_key, open_on, record_key, rigs_key }
 import ./book { Book }
 import ./playbill { house_rig, opening_rig }
 
@@ -33,11 +33,11 @@ type Blows = List<(Day, Bool, Damage)> where it.size <= 4
 fn stored_as(full: Book, is_one_piece: Bool) -> Stored {
   var stored = Stored()
   if is_one_piece {
-    stored["uninformed-broker"] = json.encode(full)
+    stored[old_save_key] = json.encode(full)
     return stored
   }
 
-  stored["uninformed-broker/last-day"] = json.encode(full.last_day)
+  stored[last_day_key] = json.encode(full.last_day)
   for rigged in Day.all {
     stored[rigs_key(rigged)] = json.encode(full.rigs_for(rigged))
   }
@@ -107,8 +107,7 @@ test "a record or a last day that can't be read costs only itself" {
   }
 
   var stored = Stored()
-  stored["uninformed-broker"] =
-    `{"last_day":"` + last_day + `",` + shelves + `,"records":` + records + "}"
+  stored[old_save_key] = `{"last_day":"` + last_day + `",` + shelves + `,"records":` + records + "}"
   tab = open_on(stored, "damaged")
   expect tab.texts(css(".wings h2")) == [opens_on]
   for _ in 0..2 {
@@ -132,14 +131,13 @@ test "a key that can't be read at all costs only what was under it" {
   // An older save lies underneath, with another last day and another rig.
   var stored = stored_as(full, false), older = Book { last_day: :friday }
   older.rigs[:tuesday] = house_rig(:tuesday)
-  stored["uninformed-broker"] = json.encode(older)
-  (last_day, its_rigs, record) =
-    ("uninformed-broker/last-day", rigs_key(:tuesday), record_key(:tuesday))
-  key = each<Text>(last_day, its_rigs, record, "uninformed-broker")
+  stored[old_save_key] = json.encode(older)
+  (its_rigs, record) = (rigs_key(:tuesday), record_key(:tuesday))
+  key = each<Text>(last_day_key, its_rigs, record, old_save_key)
   stored[key] = each(`"sunday"`, `{"on_stage":{"pie`)
 
   tab = open_on(stored, "damaged")
-  expect tab.texts(css(".wings h2")) == [if key == last_day { "Monday" } else { "Tuesday" }]
+  expect tab.texts(css(".wings h2")) == [if key == last_day_key { "Monday" } else { "Tuesday" }]
   expect tab.texts(css(".record")).join(", ")
     == if key == record { "★ 121 yd" } else { "★ 121 yd, ★ 122 yd" }
   expect rigs_read(tab, :monday).on_stage == own_rig(:monday, false)

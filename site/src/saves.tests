@@ -1,6 +1,7 @@
 import test_tabs { BrowserTab, css, role, wait }
 import ./audience {
-  Stored, choose_day, handle, open_on, open_page, place_of, store_all, stored_in, toggle, turns,
+  Stored, choose_day, handle, old_save_key, open_on, open_page, place_of, store_all, stored_in,
+  toggle, turns,
 }
 import ./playbill { house_rig }
 import ./staging { performed }
@@ -61,7 +62,7 @@ test "saves about different things never write to the same key, and a look write
   set_time_limit(120s)
   tab = open_page()
   old_save = Book { last_day: :friday, rigs: Map.of(Day.all, day => (day, winning_rig(day))) }
-  tab.store(:local, "uninformed-broker", json.encode(old_save))
+  tab.store(:local, old_save_key, json.encode(old_save))
   expect writes_of(tab, () => tab.reload()).is_empty()
   tab.set_frame_rate(4)
   tab.click("Hurry")
@@ -109,7 +110,7 @@ fn monday_and_tuesday() -> Book {
 
 test "what was saved in one piece lasts, beside what's been saved since" {
   tab = open_page()
-  tab.store(:local, "uninformed-broker", json.encode(monday_and_tuesday()))
+  tab.store(:local, old_save_key, json.encode(monday_and_tuesday()))
   tab.reload()
   tab.click("Reset")
   choose_day(tab, 21)

@@ -1,5 +1,7 @@
 import test_tabs { BoundingBox, BrowserTab, css, open_tab, role, wait }
-import ./audience { choose_day, handle, open_page, place_of, point_in_room, toggle, turns }
+import ./audience {
+  choose_day, handle, open_page, place_of, point_in_room, press_arrow, toggle, turns,
+}
 
 with test_tabs
 
@@ -89,7 +91,7 @@ test "a few inches of tape decide whether the ticker can be started" {
   toggle(tab, ["Hat stand 2", "Pulley"])
 
   // Nine yards are 1,296 units. With their droop, the runs come to 1,300 and then 1,295.
-  for _ in 0..16 { tab.press_in(handle("Pulley"), "down") }
+  press_arrow(tab, "Pulley", "down", 16)
   expect place_of(tab, "Pulley") == "translate(560 270)" and tab.is_disabled("Start the ticker")
   tab.press_in(handle("Pulley"), "down")
   expect not tab.is_disabled("Start the ticker")
@@ -165,7 +167,7 @@ test "a click on the furniture does nothing while the ticker runs" {
   expect turns(tab) == ["1", "", ""]
 }
 
-fn figures(tab: BrowserTab) -> List<BoundingBox> {
+fn furniture_boxes(tab: BrowserTab) -> List<BoundingBox> {
   tab.bounding_boxes(css(".scene > [aria-hidden] > .inked"))
 }
 
@@ -173,19 +175,21 @@ test "after a win, the furniture is drawn on top of him" {
   tab = open_page()
   tab.click("Show me a way")
   diner = css(".inked:has(> .eating-hand)")
-  expect figures(tab).map(box => box.overlaps(tab.bounding_box(diner))) == [false, false, false]
+  expect furniture_boxes(tab).map(box => box.overlaps(tab.bounding_box(diner)))
+    == [false, false, false]
   for label in ["Start the ticker", "Hurry"] { tab.click(label) }
   wait(9s)
-  expect figures(tab).map(box => box.overlaps(tab.bounding_box(diner))) == [true, true, true]
+  expect furniture_boxes(tab).map(box => box.overlaps(tab.bounding_box(diner)))
+    == [true, true, true]
 }
 
 test "a hat stand that gives way is drawn lying down" {
   tab = open_page()
   toggle(tab, ["Hat stand 1", "Pulley", "Hat stand 1"])
-  for _ in 0..12 { tab.press_in(handle("Pulley"), "left") }
+  press_arrow(tab, "Pulley", "left", 12)
   for label in ["Start the ticker", "Hurry"] { tab.click(label) }
   wait(3s)
-  expect figures(tab).map(box => box.width > 2.0 * box.height) == [true, false, false]
+  expect furniture_boxes(tab).map(box => box.width > 2.0 * box.height) == [true, false, false]
 }
 
 test "he eats until the news comes, and then his fork stays in the air" {
@@ -239,7 +243,7 @@ test "the two marks have different shapes, and are named in a piece's tooltip" {
   tab = open_page()
   choose_day(tab, 29)
   tab.click("Show me a way")
-  for _ in 0..3 { tab.press_in(handle("Lamp 2"), "left") }
+  press_arrow(tab, "Lamp 2", "left", 3)
   expect mark_on(tab, "Lamp 1") == "doubtful" and mark_on(tab, "Lamp 2") == "overloaded"
   expect tab.attribute(css(".doubtful .mark-ink"), "d")
     != tab.attribute(css(".overloaded .mark-ink"), "d")
@@ -265,13 +269,10 @@ test "rings and marks follow a drag, even of a piece that's threaded out of its 
 test "an arrow key takes a piece past a long row of others, and back" {
   tab = open_page()
   choose_day(tab, 29)
-  for (name, key, presses) in [
-    ("Ceiling fan 1", "right", 18), ("Ceiling fan 2", "left", 18), ("Drum 2", "left", 25),
-    ("Drum 1", "right", 30),
-  ] {
-    for _ in 0..presses { tab.press_in(handle(name), key) }
-  }
-
+  press_arrow(tab, "Ceiling fan 1", "right", 18)
+  press_arrow(tab, "Ceiling fan 2", "left", 18)
+  press_arrow(tab, "Drum 2", "left", 25)
+  press_arrow(tab, "Drum 1", "right", 30)
   expect place_of(tab, "Drum 1") == "translate(390 140)"
   tab.press_in(handle("Drum 1"), "right")
   expect place_of(tab, "Drum 1") == "translate(840 140)"

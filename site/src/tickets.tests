@@ -1,8 +1,8 @@
 import json
 import test_tabs { BrowserTab, css, wait }
 import ./audience {
-  choose_day, handle, open_page, place_of, record_key, rigs_key, store_all, stored_in, toggle,
-  turns, windows,
+  Picture, choose_day, handle, mondays_house, old_save_key, open_page, picture, place_of,
+  record_key, rigs_key, store_all, stored_in, toggle, turns, windows,
 }
 import ./book { Book }
 
@@ -51,11 +51,11 @@ test "in any window, records add to what the tickets show, and all of it fits" {
   all_won = Book { records: Map.of(Day.all, day => (day, 100 + day.date)) }
   for (width, height) in windows {
     tab.resize(width, height)
-    tab.store(:local, "uninformed-broker", none)
+    tab.store(:local, old_save_key, none)
     plain = tab.texts(words)
     expect plain.size == if width > 640 { 14 } else { 7 }
 
-    tab.store(:local, "uninformed-broker", json.encode(all_won))
+    tab.store(:local, old_save_key, json.encode(all_won))
     expect tab.texts(words).filter(text => not text.starts_with("★")) == plain
     expect tab.texts(css(".record")) == Day.all.map(day => "★ {100 + day.date} yd")
     expect not tab.overflows_horizontally(css("html, .tickets, .tickets [role=tab]"))
@@ -155,7 +155,7 @@ test "Tuesday's damaged rig costs neither Monday's rig nor its star" {
 
 test "a save that can't be read at all starts afresh" {
   tab = open_page()
-  tab.store(:local, "uninformed-broker", each("", "[]", `{"records":[["monday",12]],"rigs":[[`))
+  tab.store(:local, old_save_key, each("", "[]", `{"records":[["monday",12]],"rigs":[[`))
   tab.reload()
   expect turns(tab) == ["1", "", ""] and tab.count(css(".record")) == 0
   toggle(tab, ["Pulley"])
@@ -184,14 +184,9 @@ type Deed = thread | move | show_a_way | reset | my_rig | undo | turn_day
 type Seat = Int where 0 <= it <= 1
 type Deeds = List<(Seat, Deed)> where it.size <= 16
 
-type Picture = List<Text>
-
-// Monday and Tuesday both have this piece, so its place and the hooks' numbers tell rigs apart.
-fn picture(tab: BrowserTab) -> Picture { turns(tab) + [place_of(tab, "Hat stand 2")] }
-
-const houses: List<Picture> = [
-  ["1", "2", "3", "translate(810 310)"],
-  ["1", "2", "3", "4", "5", "translate(560 310)"],
+const tuesdays_house: Picture = [
+  ("translate(300 310)", "1"), ("translate(120 120)", "2"), ("translate(410 110)", "3"),
+  ("translate(560 310)", "4"), ("translate(800 410)", "5"),
 ]
 
 fn alter(tab: BrowserTab, deed: Deed) {
@@ -215,7 +210,7 @@ test "every change is kept, and can be undone until another tab changes that day
   alter(pages[1], :turn_day)
   rigs[1] = picture(pages[1])
 
-  openings = copy rigs
+  (openings, houses) = (copy rigs, [mondays_house, tuesdays_house])
   var asides: List<Picture?> = [none, none]
 
   // Each step has the seat that took it, its day, and the two rigs that it found there.
@@ -345,8 +340,8 @@ test "a save from before rigs were put aside still opens" {
     + `{"kind":"pulley","x":560,"y":80},{"kind":"hat_stand","x":810,"y":310}],"route":[0,1,2]}]],`
     + `"records":[["monday",12]]}`
   tab = open_page()
-  tab.store(:local, "uninformed-broker", saved)
+  tab.store(:local, old_save_key, saved)
   tab.reload()
-  expect picture(tab) == houses[0] and tab.is_disabled("My rig")
+  expect picture(tab) == mondays_house and tab.is_disabled("My rig")
   expect tab.texts(css(".record")) == ["★ 12 yd"]
 }

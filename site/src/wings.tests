@@ -1,7 +1,7 @@
 import test_tabs { BrowserTab, css, wait }
 import ./audience {
-  bill, choose_day, figures, open_page, place_of, point_in_room, rigs_key, running_order, toggle,
-  turns, windows,
+  bill, choose_day, expect_no_overlap, open_page, place_of, point_in_room, rigs_key, row_figures,
+  running_order, toggle, turns, windows,
 }
 
 with test_tabs
@@ -22,13 +22,13 @@ test "dragging a row of the running order threads the tape that way" {
   tab = open_page()
   toggle(tab, ["Hat stand 2", "Pulley"])
   expect tab.texts(css(".stop span")) == ["Hat stand 1", "Hat stand 2", "Pulley"]
-  expect figures(tab) == ["4.6 of 4 yd overloaded", "3.7 of 4 yd", "2.8 of 7 yd"]
+  expect row_figures(tab) == ["4.6 of 4 yd overloaded", "3.7 of 4 yd", "2.8 of 7 yd"]
 
   tab.focus(css(".order li:first-child button"))
   for key in ["space", "down", "down", "space"] { tab.press(key) }
   expect tab.texts(css(".stop span")) == ["Hat stand 2", "Pulley", "Hat stand 1"]
   expect turns(tab) == ["3", "2", "1"]
-  expect figures(tab) == ["4.0 of 4 yd", "4.0 of 7 yd", "5.2 of 4 yd overloaded"]
+  expect row_figures(tab) == ["4.0 of 4 yd", "4.0 of 7 yd", "5.2 of 4 yd overloaded"]
 }
 
 test "Reset and Show me a way can each be undone" {
@@ -156,10 +156,8 @@ test "in any window, the panel has room for all its buttons, and nothing in it o
 
     panel = tab.bounding_box(css(".wings"))
     parts = tab.bounding_boxes(css(".wings > :not(.tools), .tools button"))
-    for at, part in parts {
-      expect part.y + part.height <= panel.y + panel.height + 0.5
-      expect not parts[..at].any(other => other.overlaps(part))
-    }
+    expect parts.all(part => part.y + part.height <= panel.y + panel.height + 0.5)
+    expect_no_overlap(parts)
   }
 }
 
@@ -184,11 +182,11 @@ test "the buttons leave room for the instructions, and on a laptop for the longe
 
 test "each row has its piece's estimated load, and any mark" {
   tab = open_page()
-  expect figures(tab) == ["4.2 of 4 yd overloaded"]
+  expect row_figures(tab) == ["4.2 of 4 yd overloaded"]
   toggle(tab, ["Pulley"])
-  expect figures(tab) == ["3.0 of 4 yd", "2.8 of 7 yd"]
+  expect row_figures(tab) == ["3.0 of 4 yd", "2.8 of 7 yd"]
   toggle(tab, ["Hat stand 2"])
-  expect figures(tab) == ["3.0 of 4 yd", "4.0 of 7 yd", "3.7 of 4 yd"]
+  expect row_figures(tab) == ["3.0 of 4 yd", "4.0 of 7 yd", "3.7 of 4 yd"]
 }
 
 test "the estimate follows a drag, and Escape brings back the old one" {
@@ -197,10 +195,10 @@ test "the estimate follows a drag, and Escape brings back the old one" {
   point_in_room(tab, 560, 110)
   tab.pointer_down()
   point_in_room(tab, 560, 210)
-  expect figures(tab) == ["2.8 of 4 yd", "3.5 of 7 yd", "3.4 of 4 yd"]
+  expect row_figures(tab) == ["2.8 of 4 yd", "3.5 of 7 yd", "3.4 of 4 yd"]
   expect bill(tab)[1] == "Room for 12 yards"
   tab.press("escape")
-  expect figures(tab) == ["3.0 of 4 yd", "4.0 of 7 yd", "3.7 of 4 yd"]
+  expect row_figures(tab) == ["3.0 of 4 yd", "4.0 of 7 yd", "3.7 of 4 yd"]
   expect bill(tab)[1] == "Room for 13 yards"
 }
 
@@ -208,7 +206,7 @@ test "a rig that's too long is estimated as if there were tape enough" {
   tab = open_page()
   toggle(tab, ["Hat stand 2", "Pulley"])
   expect tab.is_disabled("Start the ticker")
-  expect figures(tab) == ["4.6 of 4 yd overloaded", "3.7 of 4 yd", "2.8 of 7 yd"]
+  expect row_figures(tab) == ["4.6 of 4 yd overloaded", "3.7 of 4 yd", "2.8 of 7 yd"]
   expect bill(tab) == ["Hat stand 1 is overloaded", "Room for 14 yards"]
   tab.click("Undo")
   expect bill(tab) == ["Hat stand 1 is overloaded", "Room for 10 yards"]
@@ -220,14 +218,14 @@ test "a drum's row says what it winds" {
   choose_day(tab, 23)
   tab.click("Show me a way")
   expect bill(tab) == ["Against the advice of his bankers,", "Room for 30 yards"]
-  expect figures(tab)[2] == "6.5 of 7 yd winds 9.6" and tab.count(css(".stop strong")) == 0
+  expect row_figures(tab)[2] == "6.5 of 7 yd winds 9.6" and tab.count(css(".stop strong")) == 0
 }
 
 test "Black Tuesday's lamps are doubtful, and each piece that winds has a figure of its own" {
   tab = open_page()
   choose_day(tab, 29)
   tab.click("Show me a way")
-  expect figures(tab) == [
+  expect row_figures(tab) == [
     "4.1 of 5 yd winds 8.6", "5.4 of 7 yd winds 3.7", "3.7 of 4 yd", "3.3 of 5 yd",
     "6.0 of 6 yd doubtful", "6.5 of 7 yd winds 8.9", "4.0 of 4 yd", "3.3 of 5 yd",
     "6.0 of 6 yd doubtful", "4.7 of 7 yd",
@@ -251,6 +249,6 @@ test "in any window, the rows fit, even with a mark on nearly all of them" {
     tab.resize(width, height)
     expect not tab.overflows_horizontally(css("html, .order, .stop"))
     parts = tab.bounding_boxes(css(".order button, .stop > :not(small), .stop small > *"))
-    for at, part in parts { expect not parts[..at].any(other => other.overlaps(part)) }
+    expect_no_overlap(parts)
   }
 }

@@ -1,6 +1,6 @@
 import codec
 import test_tabs { BrowserTab, becomes_true, css, wait }
-import ../audience { choose_day, handle, open_page, toggle }
+import ../audience { choose_day, open_page, press_arrow, toggle }
 import ../days { Day }
 import ../playbill { house_rig }
 import ../staging { played_out }
@@ -74,7 +74,7 @@ test "a price is printed in the middle of its yard" {
 test "the red price comes out with its paper, when the tape leaves the ticker leftward" {
   tab = open_page()
   toggle(tab, ["Hat stand 1", "Pulley"])
-  for _ in 0..50 { tab.press_in(handle("Pulley"), "left") }
+  press_arrow(tab, "Pulley", "left", 50)
   tab.click("Start the ticker")
   wait(1s)
 
@@ -104,7 +104,7 @@ test "each price stays half a yard behind its leading end, whichever way the tap
   set_time_limit(120s)
   tab = open_page()
   toggle(tab, ["Hat stand 1", "Pulley"])
-  for _ in 0..each(0, 43, 50) { tab.press_in(handle("Pulley"), "left") }
+  press_arrow(tab, "Pulley", "left", each(0, 43, 50))
   tab.click("Start the ticker")
   for _ in 0..12 {
     wait(400ms)
