@@ -4,40 +4,14 @@
 import assert from "node:assert/strict";
 import { setTimeout as sleep } from "node:timers/promises";
 import { withTab } from "./support/chromium.mjs";
+import { click, handle, pressIn, textOf, visit } from "./support/page.mjs";
 
 const tries = Number(process.argv[2] ?? 3);
 
-const has = (tab, selector) => tab.run(selector => !!document.querySelector(selector), selector);
-const textOf = (tab, selector) => tab.run(selector => document.querySelector(selector)?.textContent, selector);
-const handle = name => `.handle[aria-label="${name}"]`;
 const leverOf = tab => tab.run(lever => document.querySelector(lever).getAttribute("transform"), handle("Lever"));
 
-async function visit(tab, address) {
-  await tab.run(() => document.body.replaceChildren());
-  await tab.send("Page.navigate", { url: address });
-  for (let waits = 0; !await has(tab, ".scene"); waits++) {
-    assert(waits < 600, "the page didn't open");
-    await sleep(100);
-  }
-}
-
-function click(tab, label) {
-  return tab.run(label => {
-    [...document.querySelectorAll("button")].find(it => it.textContent.startsWith(label)).click();
-  }, label);
-}
-
-async function pressIn(tab, name, key) {
-  await tab.run(piece => document.querySelector(piece).focus(), handle(name));
-  for (const type of ["keyDown", "keyUp"]) await tab.send("Input.dispatchKeyEvent", { type, key });
-}
-
 async function race(winner, rigger, address, slowdown) {
-  for (const tab of [winner, rigger]) {
-    await tab.send("Emulation.setFocusEmulationEnabled", { enabled: true });
-    await visit(tab, address);
-  }
-
+  for (const tab of [winner, rigger]) await visit(tab, address);
   await click(rigger, "Oct. 29");
   await click(rigger, "Show me a way");
   for (const name of ["Pulley", "Hat stand 2"]) await pressIn(winner, name, "Enter");

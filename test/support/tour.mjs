@@ -1,7 +1,7 @@
 // Takes the page through the states that a style sheet could tell apart, on several screens.
 import assert from "node:assert/strict";
-import { setTimeout as sleep } from "node:timers/promises";
 import { withTab } from "./chromium.mjs";
+import * as page from "./page.mjs";
 
 const screens = [
   { name: "a desktop", width: 1440, height: 900, scale: 1, playsEveryDay: true },
@@ -70,15 +70,9 @@ async function open(tab, address, { width, height, scale, media = {}, matchesAll
   const features = Object.entries(media).map(([name, value]) => ({ name, value }));
   await tab.send("Emulation.setDeviceMetricsOverride", { width, height, deviceScaleFactor: scale, mobile: false });
   await tab.send("Emulation.setEmulatedMedia", { features });
-  await tab.send("Emulation.setFocusEmulationEnabled", { enabled: true });
   await tab.send("Page.enable");
   await tab.send("Page.addScriptToEvaluateOnNewDocument", { source: `(${holdFrames})()` });
-  await tab.send("Page.navigate", { url: address });
-  for (let tries = 0; !await tab.run(() => !!document.querySelector(".scene")); tries++) {
-    assert(tries < 600, "the page didn't open");
-    await sleep(100);
-  }
-
+  await page.visit(tab, address);
   if (matchesAll) await tab.run(matchAllMedia);
 
   // In a wide font a record makes its ticket taller, and pictures can't be compared once the stage
@@ -102,17 +96,14 @@ async function perform(tab, look) {
 
   async function click(...labels) {
     for (const label of labels) {
-      await tab.run(label => {
-        [...document.querySelectorAll("button")].find(it => it.textContent.startsWith(label)).click();
-      }, label);
+      await page.click(tab, label);
       await frame(`after ${label}`);
     }
   }
 
   async function toggle(...names) {
     for (const name of names) {
-      await tab.run(name => document.querySelector(`.handle[aria-label="${name}"]`).focus(), name);
-      for (const type of ["keyDown", "keyUp"]) await tab.send("Input.dispatchKeyEvent", { type, key: "Enter" });
+      await page.pressIn(tab, name, "Enter");
       await frame(`after Enter on ${name}`);
     }
   }
@@ -128,7 +119,7 @@ async function perform(tab, look) {
     let verdict;
     for (let count = 1; !verdict && count < 400; count++) {
       await frame(`in frame ${count} of ${rig}`, count % framesToAPicture === 0);
-      verdict = await tab.run(() => document.querySelector(".notice h2")?.textContent);
+      verdict = await page.textOf(tab, ".notice h2");
     }
 
     assert.equal(verdict, expected, `${rig} ended as ${verdict}`);
