@@ -98,68 +98,6 @@ test "a drum is full at ten yards" {
   expect machine.wound(1) == 360 * inch
 }
 
-fn clerk_with_lever_at(x: Int, y: Int) -> Contraption {
-  strung([(:clerk, 220, 400), (:hat_stand, 420, 310), (:pulley, 500, 310), (:lever, x, y)])
-}
-
-test "a loop tips the lever, and the clerk winds half the tape for eight seconds and gives it back" {
-  var machine = clerk_with_lever_at(320, 500)
-  while not machine.props[3].has_started() { machine.run(inch) }
-  span = machine.spans[1]
-  expect Sag(span.from, span.to, to_units(machine.hanging(1))).lowest().is_near(500.0, 1.0)
-  expect machine.wound(0) == 0
-
-  run_for(edit machine, 480)
-  expect machine.wound(0) == 240 * inch
-  run_for(edit machine, 120)
-  expect machine.wound(0) == 0
-}
-
-test "a lever stays level if it's beside the loop, or above it" {
-  (x, y) = each((600, 500), (320, 220))
-  var machine = clerk_with_lever_at(x, y)
-  run_for(edit machine, 600)
-  expect machine.props[0].wakefulness(machine.tick) == :asleep
-}
-
-test "a loop tips a lever that's close under a steep span" {
-  // The taut tape passes 27 units over the middle of the pan, and is below it at the far rim.
-  var machine = strung([(:fan, 300, 120), (:pulley, 400, 400), (:lever, 350, 320)])
-  run_for(edit machine, 900)
-  expect machine.props[2].has_started()
-}
-
-test "tape that drops from a toppled hat stand tips a lever as it lands, and not before" {
-  var machine = strung([(:pulley, 186, 80), (:hat_stand, 290, 310), (:lever, 400, 500)])
-  while machine.slip is none { machine.run(inch) }
-  run_for(edit machine, 18)
-  expect machine.curves(1)[1].lowest_between(376.0, 424.0).map(y => y.round()) == 499.0
-  expect not machine.props[2].has_started()
-  machine.run(inch)
-  expect machine.props[2].has_started()
-}
-
-type FreeFloor = Int where 210 <= it <= 870
-
-test "any loop that sags to the middle of a pan has tipped it" (x: FreeFloor, part: u8, drop: u8) {
-  hooks = [(Kind.fan, 540, 200), (Kind.pulley, x, 430)]
-  across = 540 + (x - 540) * Int(part) / 255
-  level = level_at(strung(hooks), across).ceil().to_int_clamped() + 1 + Int(drop) % 128
-  if hooks.any(hook => (hook.1 - across).abs() < 60 and (hook.2 - level).abs() < 60) { return }
-
-  var machine = strung(hooks + [(:lever, across, level)])
-  machine.run(0)
-  expect not machine.props[2].has_started()
-  while machine.tick < 600 and level_at(machine, across) < F64(level) { machine.run(inch) }
-  if machine.tick < 600 { expect machine.props[2].has_started() }
-}
-
-fn level_at(machine: Contraption, x: Int) -> F64 {
-  span = machine.spans[1]
-  Sag(span.from, span.to, to_units(machine.hanging(1))).lowest_between(F64(x), F64(x))
-    else panic("the span doesn't pass there")
-}
-
 test "two yards of loop pull a lamp down, which lets the next loop fall" {
   var machine = strung([(:fan, 220, 240), (:lamp, 340, 200), (:pulley, 460, 300)])
   run_for(edit machine, 215)

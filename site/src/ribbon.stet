@@ -69,7 +69,7 @@ fn stretch_path(machine: Contraption, stretch: Int) -> List<Point> {
   }
 }
 
-fn span_path(machine: Contraption, turn: Int) -> List<Point> {
+pub fn span_path(machine: Contraption, turn: Int) -> List<Point> {
   curves = machine.curves(turn)
 
   // In a rig that's too long for the morning's tape, that ends partway across.

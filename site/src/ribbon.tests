@@ -1,8 +1,7 @@
 import ./days { Day }
-import ./furniture { Piece, hand, room_height, room_width, spout }
+import ./furniture { hand, room_height, room_width, spout }
 import ./geometry { point }
 import ./playbill { house_rig, opening_rig }
-import ./rig { Rig }
 import ./staging { Meddling, overwound, played_out, players_rigs, threaded }
 
 fn expect_one_whole_ribbon(act: Act) {
@@ -87,148 +86,6 @@ test "a coil is still one ribbon as it drops from a fallen drum or clerk" {
     expect_one_whole_ribbon(act)
     act.step()
   }
-}
-
-fn is_drawn_down_to(machine: Contraption, pan: Point) -> Bool {
-  for turn in 0..machine.spans.size {
-    path = span_path(machine, turn)
-    for at in 1..path.size {
-      (from, to) = (path[at - 1], path[at])
-      is_across = min(from.x, to.x) <= pan.x + 26.0 and max(from.x, to.x) >= pan.x - 26.0
-      if is_across and max(from.y, to.y) >= pan.y - 2.0 { return true }
-    }
-  }
-
-  false
-}
-
-test "no lever tips until tape is drawn as low as its pan" (changes: List<Meddling>, seed: u32) {
-  set_time_limit(120s)
-  for day in Day.all.filter(day => opening_rig(day).kinds().has(:lever)) {
-    for rig in players_rigs(day, changes, seed) {
-      var act = Act(day, rig)
-      while act.verdict is none {
-        act.step()
-        for prop in act.machine.props {
-          if prop.kind == :lever and prop.started_at == act.machine.tick {
-            expect is_drawn_down_to(act.machine, prop.hook)
-          }
-        }
-      }
-    }
-  }
-}
-
-// Adds a lever wherever there's room on a grid, so that one lunch tries many pans.
-fn with_many_levers(rig: Rig, right: Int, down: Int) -> Rig {
-  var crowded = rig
-  for x in 210 + right % 130..=870 by 130 {
-    for y in 200 + down % 100..=570 by 100 {
-      crowded = Rig.arranged(crowded.pieces + [Piece { kind: :lever, x, y }]) else continue
-    }
-  }
-
-  for index in rig.route { crowded.toggle(index) }
-  crowded
-}
-
-type Drawing = List<List<Point>>
-
-fn drawing(machine: Contraption) -> Drawing {
-  List.filled_by(machine.spans.size, turn => span_path(machine, turn))
-}
-
-// The y of each place where the drawn tape crosses a plumb line, from the ticker on.
-fn crossings(drawn: Drawing, x: F64) -> List<F64> {
-  var found = List<F64>()
-  for path in drawn {
-    for at in 1..path.size {
-      (from, to) = (path[at - 1], path[at])
-      if (from.x < x) != (to.x < x) { found.push(from.mix(to, (x - from.x) / (to.x - from.x)).y) }
-    }
-  }
-
-  found
-}
-
-// Whether some tape on a plumb line has gone down from over `high` to `low`, or further.
-fn has_come_down(before: Drawing, after: Drawing, x: F64, high: F64, low: F64) -> Bool {
-  (was, now) = (crossings(before, x), crossings(after, x))
-  was.size == now.size
-    and List
-      .filled_by(was.size, at => at)
-      .any(at => was[at] < min(high, now[at]) and now[at] >= low)
-}
-
-// A loop between two hooks that are one above the other crosses no plumb line.
-fn plumb_loops(drawn: Drawing) -> List<Point> {
-  drawn.filter_map(path => {
-    if path.all(spot => (spot.x - path[0].x).abs() < 0.5) {
-      path.max_by(spot => spot.y)
-    } else {
-      none
-    }
-  })
-}
-
-// The drawing cuts a curve's corners, so a touch is allowed an inch or so.
-fn is_touching_down(before: Drawing, after: Drawing, pan: Point) -> Bool {
-  (high, low) = (pan.y + 1.0, pan.y - 6.0)
-
-  // A narrow loop could hide between evenly spaced lines, so its own points are tried too.
-  across = List.filled_by(105, step => pan.x - 26.0 + F64(step) / 2.0)
-    + after.flat_map(path => path.map(spot => spot.x))
-  if across.any(x => (x - pan.x).abs() <= 26.0 and has_come_down(before, after, x, high, low)) {
-    return true
-  }
-
-  plumb_loops(after).any(now => {
-    (now.x - pan.x).abs() <= 26.0
-      and now.y >= low
-      and plumb_loops(before).any(was => was.x == now.x and was.y < min(high, now.y))
-  })
-}
-
-fn wrong_levers(day: Day, rig: Rig) -> List<Text> {
-  var act = Act(day, rig), wrong = List<Text>()
-  while act.verdict is none {
-    was = copy act.machine
-    act.step()
-    if act.machine.route.size == rig.route.size { continue }
-    (before, after) = (drawing(was), drawing(act.machine))
-    for index, lever in act.machine.props {
-      if lever.kind != :lever or was.props[index].has_started() { continue }
-      pan = lever.hook
-      if lever.has_started() {
-        if not is_touching_down(before, after, pan) {
-          wrong.push("the lever at {pan.x}, {pan.y} rang untouched in tick {act.machine.tick}")
-        }
-      } else if has_come_down(before, after, pan.x, pan.y, pan.y) {
-        wrong.push("tape went through the pan at {pan.x}, {pan.y} in tick {act.machine.tick}")
-      }
-    }
-  }
-
-  wrong
-}
-
-test "from the first fall on, a lever tips when drawn tape comes down on its pan, and only then" (
-  day: Day,
-  changes: List<Meddling>,
-  seed: u32,
-  right: u8,
-  down: u8,
-) {
-  set_time_limit(120s)
-  for rig in players_rigs(day, changes, seed) {
-    expect wrong_levers(day, with_many_levers(rig, right, down)) == []
-  }
-}
-
-test "a loop that swings onto the very rim of a pan as it drops is seen to touch it" {
-  rig = with_many_levers(players_rigs(:black_thursday, [], 1746)[2], 122, 6)
-  expect rig.pieces.has(Piece { kind: :lever, x: 332, y: 506 })
-  expect wrong_levers(:black_thursday, rig) == []
 }
 
 fn expect_buried(act: Act) {

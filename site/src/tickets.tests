@@ -1,9 +1,6 @@
 import json
 import test_tabs { BrowserTab, css, wait }
-import ./audience {
-  Picture, choose_day, handle, mondays_house, old_save_key, open_page, picture, place_of,
-  record_key, rigs_key, store_all, stored_in, toggle, turns, windows,
-}
+import ./audience { Picture, choose_day, handle, mondays_house, old_save_key, open_page, picture, place_of, record_key, rigs_key, store_all, stored_in, toggle, turns, windows }
 import ./book { Book }
 
 with test_tabs
