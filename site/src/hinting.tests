@@ -1,7 +1,11 @@
 // Hints, as they're given on the page.
 import random
 import test_tabs { BrowserTab, css, wait }
-import ./audience { bill, choose_day, expect_no_overlap, handle, mondays_house, open_page, picture, place_of, point_in_room, press_arrow, row_figures, running_order, store_all, stored_in, toggle, turns, windows }
+import ./audience {
+  bill, choose_day, expect_no_overlap, handle, mondays_house, open_page, picture, place_of,
+  point_in_room, press_arrow, row_figures, running_order, store_all, stored_in, toggle, turns,
+  windows,
+}
 import ./days { Day }
 import ./patter { introduction }
 

@@ -1,5 +1,8 @@
 import test_tabs { BrowserTab, css, wait }
-import ./audience { bill, choose_day, expect_no_overlap, handle, notice_at_the_end, open_page, phone, press_arrow, toggle, turns, windows }
+import ./audience {
+  bill, choose_day, expect_no_overlap, handle, notice_at_the_end, open_page, phone, press_arrow,
+  toggle, turns, windows,
+}
 import ./staging { played_out }
 
 with test_tabs

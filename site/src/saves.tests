@@ -1,5 +1,8 @@
 import test_tabs { BrowserTab, css, role, wait }
-import ./audience { Stored, choose_day, handle, old_save_key, open_on, open_page, place_of, store_all, stored_in, toggle, turns }
+import ./audience {
+  Stored, choose_day, handle, old_save_key, open_on, open_page, place_of, store_all, stored_in,
+  toggle, turns,
+}
 import ./playbill { house_rig }
 import ./staging { performed }
 

@@ -1,5 +1,7 @@
 import test_tabs { BoundingBox, BrowserTab, css, open_tab, role, wait }
-import ./audience { choose_day, handle, open_page, place_of, point_in_room, press_arrow, toggle, turns }
+import ./audience {
+  choose_day, handle, open_page, place_of, point_in_room, press_arrow, toggle, turns,
+}
 
 with test_tabs
 

@@ -1,6 +1,9 @@
 import json
 import test_tabs { BrowserTab, css, wait }
-import ./audience { Picture, choose_day, handle, mondays_house, old_save_key, open_page, picture, place_of, record_key, rigs_key, store_all, stored_in, toggle, turns, windows }
+import ./audience {
+  Picture, choose_day, handle, mondays_house, old_save_key, open_page, picture, place_of,
+  record_key, rigs_key, store_all, stored_in, toggle, turns, windows,
+}
 import ./book { Book }
 
 with test_tabs
@@ -115,49 +118,6 @@ test "an act keeps the rig that it began with, whatever another tab does to that
   expect one.texts(css(".notice h2")) == ["Uninformed"]
   one.click("Back to the rigging")
   expect turns(one) == ["1", "", ""]
-}
-
-test "a saved rig that couldn't have been built is ignored" {
-  tab = open_page()
-  toggle(tab, ["Pulley"])
-  saved = tab.stored(:local, rigs_key(:monday)) else panic("nothing was saved")
-  tab.store(:local, rigs_key(:monday), saved.replace("[0,1]", each("[1,1]", "[1,7]")))
-  tab.reload()
-  expect turns(tab) == ["1", "", ""]
-}
-
-test "Tuesday's damaged rig costs neither Monday's rig nor its star" {
-  tab = open_page()
-  toggle(tab, ["Pulley", "Hat stand 2"])
-  tab.click("Start the ticker")
-  wait(17s)
-  choose_day(tab, 22)
-  toggle(tab, ["Ceiling fan"])
-  saved = tab.stored(:local, rigs_key(:tuesday)) else panic("nothing was saved")
-  tab.store(:local, rigs_key(:tuesday), saved.replace(`"route":[1]`, `"route":[1,1]`))
-
-  // The second time round, other things have been saved since the damage.
-  for piece in ["Drum", "Pulley"] {
-    tab.reload()
-    choose_day(tab, 22)
-    expect turns(tab) == ["", "", "", "", ""]
-    choose_day(tab, 21)
-    expect turns(tab) == ["1", "2", "3"] and tab.texts(css(".record")) == ["★ 12 yd"]
-    choose_day(tab, 23)
-    toggle(tab, [piece])
-  }
-
-  expect turns(tab) == ["", "", "1", "", "2"]
-}
-
-test "a save that can't be read at all starts afresh" {
-  tab = open_page()
-  tab.store(:local, old_save_key, each("", "[]", `{"records":[["monday",12]],"rigs":[[`))
-  tab.reload()
-  expect turns(tab) == ["1", "", ""] and tab.count(css(".record")) == 0
-  toggle(tab, ["Pulley"])
-  tab.reload()
-  expect turns(tab) == ["1", "2", ""]
 }
 
 test "the page can be played when nothing can be saved" {

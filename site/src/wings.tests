@@ -1,5 +1,8 @@
 import test_tabs { BrowserTab, css, wait }
-import ./audience { bill, choose_day, expect_no_overlap, open_page, place_of, point_in_room, rigs_key, row_figures, running_order, toggle, turns, windows }
+import ./audience {
+  bill, choose_day, expect_no_overlap, open_page, place_of, point_in_room, rigs_key, row_figures,
+  running_order, toggle, turns, windows,
+}
 
 with test_tabs
 
