@@ -61,6 +61,21 @@ pub fn press_arrow(tab: BrowserTab, name: Str, arrow: Str, presses: Int) {
 
 pub fn handle(name: Str) -> Text { css(".handle[aria-label='{name}']") }
 
+// Things that a player can do on Monday or Tuesday, both of which have a Hat stand 2.
+pub type Deed = thread | move | show_a_way | reset | my_rig | undo | turn_day
+
+pub fn alter(tab: BrowserTab, deed: Deed) {
+  match deed {
+    :thread => toggle(tab, ["Hat stand 2"])
+    :move => tab.press_in(handle("Hat stand 2"), "left")
+    :show_a_way => tab.click("Show me a way")
+    :reset => tab.click("Reset")
+    :my_rig => if tab.is_enabled("My rig") { tab.click("My rig") }
+    :undo => tab.press("ctrl+z")
+    :turn_day => choose_day(tab, if turns(tab).size == 3 { 22 } else { 21 })
+  }
+}
+
 pub fn expect_no_overlap(boxes: [BoundingBox]) {
   for at, box in boxes { expect not boxes[..at].any(other => other.overlaps(box)) }
 }

@@ -226,7 +226,7 @@ test "the keys go on working when the last hint disables the button that has the
 }
 
 // Hints come up more often than the rest, so that some runs get as far as the house's rig.
-type Deed = hint | two_hints | thread | move | undo | reset
+type Step = hint | two_hints | thread | move | undo | reset
 
 test "in two tabs, a hint shows in both, and its sentence only where it was the last change" {
   set_time_limit(120s)
@@ -236,10 +236,10 @@ test "in two tabs, a hint shows in both, and its sentence only where it was the 
   // Opening a tab is what's slow, so this takes a few long walks, and not many short ones.
   var dice = random.new(each(1, 2, 3, 4, 5, 6, 7, 8))
   for _ in 0..50 {
-    (seat, deed) = (dice.below(2), Deed.all[dice.below(Deed.all.size)])
+    (seat, step) = (dice.below(2), Step.all[dice.below(Step.all.size)])
     tab = pages[seat]
-    match deed {
-      :hint | :two_hints => for _ in 0..(if deed == :hint { 1 } else { 2 }) {
+    match step {
+      :hint | :two_hints => for _ in 0..(if step == :hint { 1 } else { 2 }) {
         next =
           List.filled_by(3, at => at).first_where(at => rig[at] != mondays_house[at]) else break
         for label in ["Hint", "Undo"] { tab.click(label) }

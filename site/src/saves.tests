@@ -1,7 +1,7 @@
 import test_tabs { BrowserTab, css, role, wait }
 import ./audience {
-  Stored, choose_day, handle, old_save_key, open_on, open_page, place_of, store_all, stored_in,
-  toggle, turns,
+  Stored, choose_day, handle, mondays_house, old_save_key, open_on, open_page, picture, place_of,
+  store_all, stored_in, toggle, turns,
 }
 import ./playbill { house_rig }
 import ./staging { performed }
@@ -124,6 +124,34 @@ test "what was saved in one piece lasts, beside what's been saved since" {
   expect turns(tab) == ["", "", "", "", ""]
   tab.click("My rig")
   expect place_of(tab, "Hat stand 1") == "translate(301 310)"
+}
+
+test "a save from before rigs were put aside still opens" {
+  saved = `{"last_day":"monday","rigs":[["monday",{"pieces":[{"kind":"hat_stand","x":300,"y":310},`
+    + `{"kind":"pulley","x":560,"y":80},{"kind":"hat_stand","x":810,"y":310}],"route":[0,1,2]}]],`
+    + `"records":[["monday",12]]}`
+  tab = open_page()
+  tab.store(:local, old_save_key, saved)
+  tab.reload()
+  expect picture(tab) == mondays_house and tab.is_disabled("My rig")
+  expect tab.texts(css(".record")) == ["★ 12 yd"]
+}
+
+test "the page can be played when nothing can be saved" {
+  tab = open_page()
+  tab.set_storage_full(true)
+  toggle(tab, ["Pulley", "Hat stand 2"])
+  expect turns(tab) == ["1", "2", "3"]
+}
+
+test "changes and Undo go on working if the storage fills up after a save" {
+  tab = open_page()
+  toggle(tab, ["Pulley"])
+  tab.set_storage_full(true)
+  toggle(tab, ["Hat stand 2", "Hat stand 1"])
+  expect turns(tab) == ["", "1", "2"]
+  tab.click("Undo")
+  expect turns(tab) == ["1", "2", "3"]
 }
 
 test "a star that couldn't be saved is saved with the next change, on any day" {

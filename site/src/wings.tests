@@ -1,7 +1,7 @@
 import test_tabs { BrowserTab, css, wait }
 import ./audience {
-  bill, choose_day, expect_no_overlap, open_page, place_of, point_in_room, rigs_key, row_figures,
-  running_order, toggle, turns, windows,
+  bill, choose_day, expect_no_overlap, open_page, point_in_room, row_figures, toggle, turns,
+  windows,
 }
 
 with test_tabs
@@ -29,19 +29,6 @@ test "dragging a row of the running order threads the tape that way" {
   expect tab.texts(css(".stop span")) == ["Hat stand 2", "Pulley", "Hat stand 1"]
   expect turns(tab) == ["3", "2", "1"]
   expect row_figures(tab) == ["4.0 of 4 yd", "4.0 of 7 yd", "5.2 of 4 yd overloaded"]
-}
-
-test "Reset and Show me a way can each be undone" {
-  tab = open_page()
-  toggle(tab, ["Hat stand 2"])
-  tab.click("Show me a way")
-  expect turns(tab) == ["1", "2", "3"]
-  tab.click("Reset")
-  tab.click("Reset")
-  expect turns(tab) == ["1", "", ""]
-  tab.click("Undo")
-  tab.click("Undo")
-  expect turns(tab) == ["1", "", "2"]
 }
 
 test "the panel follows his lunch and his reading, and both stop when he does" {
@@ -82,49 +69,6 @@ test "the act plays to its end with the sound on" {
   for label in ["Sound", "Hurry"] { tab.click(label) }
   wait(8s)
   expect tab.attribute("Sound", "aria-pressed") == "true" and tab.is_visible("Rig it again")
-}
-
-test "a player's own rig outlasts Show me a way or Reset, and a reload" {
-  tab = open_page()
-  toggle(tab, ["Hat stand 2"])
-  tab.click(each("Show me a way", "Reset"))
-  tab.reload()
-  expect tab.stored(:local, rigs_key(:monday)) is some(saved) and saved.contains(`"route":[0,2]`)
-  tab.click("My rig")
-  expect turns(tab) == ["1", "", "2"]
-}
-
-test "My rig brings back the day's own rig, which the house's and the opening one never displace" {
-  tab = open_page()
-  expect tab.is_disabled("My rig")
-  toggle(tab, ["Hat stand 2"])
-  for label in ["Show me a way", "Reset"] { tab.click(label) }
-  tab.reload()
-  choose_day(tab, 22)
-  expect tab.is_disabled("My rig")
-
-  choose_day(tab, 21)
-  tab.click("My rig")
-  expect running_order(tab) == ["Hat stand 1", "Hat stand 2"] and tab.is_disabled("My rig")
-  expect ["Hat stand 1", "Pulley", "Hat stand 2"].map(name => place_of(tab, name))
-    == ["translate(340 310)", "translate(560 110)", "translate(770 310)"]
-}
-
-test "My rig swaps two of the player's rigs, and Undo takes back both halves of the swap" {
-  tab = open_page()
-  toggle(tab, ["Hat stand 2"])
-  tab.click("Reset")
-  toggle(tab, ["Pulley"])
-  for (label, second) in [
-    ("My rig", "Hat stand 2"), ("My rig", "Pulley"), ("Undo", "Hat stand 2"),
-  ] {
-    tab.click(label)
-    expect running_order(tab) == ["Hat stand 1", second]
-  }
-
-  tab.reload()
-  tab.click("My rig")
-  expect running_order(tab) == ["Hat stand 1", "Pulley"]
 }
 
 test "Sound and Hurry can be pressed while rigging, and hold for the act" {
