@@ -47,9 +47,9 @@ test "the lever waits for every threaded piece, and can be in the way of one" {
   expect hint_for(:black_thursday, rig) == Hint { index: 6, obstacle: 7, rig }
 }
 
-// The ticket's words, on plain lists. The house threads its pieces in the order that they're
-// listed.
-fn expect_as_the_ticket_says(day: Day, rig: Rig) {
+// This model is written from README.md's rule for hints, on plain lists. The house threads its
+// pieces in the order that they're listed.
+fn expect_as_modeled(day: Day, rig: Rig) {
   house = house_rig(day)
   var pieces = rig.pieces, route = rig.route
   for index, wanted in house.pieces {
@@ -75,7 +75,7 @@ fn expect_as_the_ticket_says(day: Day, rig: Rig) {
   expect next_hint(rig, house) is none
 }
 
-test "from any rig, each hint is as the ticket says, until one is blocked or none is left" (
+test "from any rig, each hint agrees with a plain model, until one is blocked or none is left" (
   day: Day,
   changes: List<Meddling>,
   seed: u32,
@@ -83,7 +83,7 @@ test "from any rig, each hint is as the ticket says, until one is blocked or non
   for start in players_rigs(day, changes, seed) {
     var rig = start
     for _ in start.pieces {
-      expect_as_the_ticket_says(day, rig)
+      expect_as_modeled(day, rig)
       if next_hint(rig, house_rig(day)) is some(hint) { rig = hint.rig }
     }
 
