@@ -287,3 +287,15 @@ test "a key that can't be read at all costs only what was under it" with test_ta
   expect rigs_read(tab, :tuesday).on_stage
     == if key == its_rigs { opening_rig(:tuesday) } else { own_rig(:tuesday, false) }
 }
+
+test "a win replaces a record that can't be read" with test_tabs {
+  var stored = Stored()
+  stored[record_key(:monday)] = `"x"`
+  tab = open_on(stored, "damaged")
+  expect tab.count(css(".record")) == 0
+  toggle(tab, ["Pulley", "Hat stand 2"])
+  tab.click("Start the ticker")
+  wait(17s)
+  tab.reload()
+  expect tab.texts(css(".tickets [role=tab]:has(.record)")) == ["Oct. 21 Monday ★ 12 yd"]
+}

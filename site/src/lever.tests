@@ -2,7 +2,7 @@
 import test_tabs { BrowserTab, css }
 import ./act { Act }
 import ./audience {
-  choose_day, handle, notice_at_the_end, open_page, place_of, press_arrow, toggle,
+  bill, choose_day, handle, notice_at_the_end, open_page, place_of, press_arrow, toggle,
 }
 import ./contraption { Contraption }
 import ./days { Day }
@@ -262,4 +262,27 @@ test "tape that falls on the pan rings the bell, however high the lever is" with
   expect ["22.7", "22.8", "22.9", "23.0", "23.1"].any(
     seconds => notice.has("The bell rang with {seconds} seconds of lunch to go.")
   )
+}
+
+test "tape that's hauled up through the pan doesn't ring the bell" with test_tabs {
+  tab = started(24, 0, 0, ["Clerk", "Pulley 2", "Hat stand 1"])
+  notice = notice_at_the_end(tab)
+  expect notice[1].ends_with("during the soup, 17.5 seconds too soon.")
+  expect notice[2..] == [
+    "Hat stand 1 gave way under more than 4 yards.",
+    "The rig had room for only 20 of the 33 yards wanted.",
+  ]
+  expect is_lever_level(tab) and is_clerk_asleep(tab)
+}
+
+test "a notice tells of a fall, and then of just when the bell rang" with test_tabs {
+  tab = started(24, 0, 0, ["Ceiling fan 2", "Hat stand 2", "Clerk"])
+  notice = notice_at_the_end(tab)
+  expect notice[1].ends_with("during the chop, 11.8 seconds too soon.")
+  expect notice[2..] == [
+    "Hat stand 2 gave way under more than 4 yards.",
+    "The bell rang with 13.5 seconds of lunch to go.",
+    "The rig had room for only 22 of the 33 yards wanted.",
+  ]
+  expect bill(tab)[1] == "15 yards suspended"
 }

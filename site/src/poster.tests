@@ -1,7 +1,7 @@
 import test_tabs { BrowserTab, css, wait }
 import ./audience {
   bill, choose_day, expect_no_overlap, handle, notice_at_the_end, open_page, phone, press_arrow,
-  toggle, turns, windows,
+  row_figures, toggle, turns, windows,
 }
 import ./staging { played_out }
 
@@ -172,6 +172,35 @@ test "the lever's place doesn't change the estimate, and its bell is told of if 
   } else {
     expect notice_at_the_end(tab)[2..] == ["The clerk slept through it."]
   }
+}
+
+test "Friday's fan can't bear the loops of two lamps, as its row and the bill foretell" {
+  tab = open_page()
+  choose_day(tab, 25)
+  toggle(tab, ["Ceiling fan", "Lamp 2", "Lamp 1"])
+  expect row_figures(tab) == ["6.0 of 5 yd overloaded", "5.7 of 6 yd doubtful", "5.4 of 6 yd"]
+  expect bill(tab) == ["Ceiling fan is overloaded", "Room for 22 yards"]
+  tab.click("Start the ticker")
+  expect notice_at_the_end(tab)[1].ends_with("during the soup, 15.9 seconds too soon.")
+  expect bill(tab)[1] == "13 yards suspended"
+}
+
+test "a win has the boast for its yards, and leads on to the next day unless it's the last" {
+  set_time_limit(120s)
+  (date, boast, button) = each<(Int, Text, Text?)>(
+    (22, "Without the aid of a net,", "On to Wednesday"),
+    (25, "Never before attempted indoors,", "On to Black Monday"),
+    (28, "The nervous are asked to withdraw:", "On to Black Tuesday"),
+    (29, "In defiance of Nature and the Exchange,", none),
+  )
+  tab = open_page()
+  choose_day(tab, date)
+  for label in ["Show me a way", "Hurry", "Start the ticker"] { tab.click(label) }
+  notice = notice_at_the_end(tab)
+  expect notice[0] == "Uninformed" and bill(tab)[0] == boast
+  expect tab.texts(css(".notice button")).first() == button
+  expect (notice.last() == "This concludes the engagement, and the nineteen-twenties.")
+    == (button is none)
 }
 
 test "Black Tuesday's doubtful lamps outlast lunch" {

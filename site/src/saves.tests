@@ -1,7 +1,7 @@
 import test_tabs { BrowserTab, css, role, wait }
 import ./audience {
-  Stored, choose_day, handle, mondays_house, old_save_key, open_on, open_page, picture, place_of,
-  store_all, stored_in, toggle, turns,
+  Stored, choose_day, handle, last_day_key, mondays_house, old_save_key, open_on, open_page,
+  picture, place_of, record_key, running_order, store_all, stored_in, toggle, turns,
 }
 import ./playbill { house_rig }
 import ./staging { performed }
@@ -126,6 +126,24 @@ test "what was saved in one piece lasts, beside what's been saved since" {
   expect place_of(tab, "Hat stand 1") == "translate(301 310)"
 }
 
+test "a day's star is the better of its two records, and the old save is never written" {
+  old_text = `{"last_day":"friday","rigs":[],"records":[["monday",12],["tuesday",22]]}`
+  var stored = Stored()
+  stored[old_save_key] = old_text
+  stored[record_key(:monday)] = "13"
+  stored[record_key(:tuesday)] = "21"
+  starred = css(".tickets [role=tab]:has(.record)")
+  stars: List<Text> = ["Oct. 21 Monday ★ 13 yd", "Oct. 22 Tuesday ★ 22 yd"]
+
+  tab = open_on(stored, "returning")
+  expect tab.texts(css(".wings h2")) == ["Friday"] and tab.texts(starred) == stars
+  choose_day(tab, 23)
+  toggle(tab, ["Drum"])
+  tab.reload()
+  expect tab.texts(css(".wings h2")) == ["Wednesday"] and tab.texts(starred) == stars
+  expect running_order(tab) == ["Drum"] and tab.stored(:local, old_save_key) == old_text
+}
+
 test "a save from before rigs were put aside still opens" {
   saved = `{"last_day":"monday","rigs":[["monday",{"pieces":[{"kind":"hat_stand","x":300,"y":310},`
     + `{"kind":"pulley","x":560,"y":80},{"kind":"hat_stand","x":810,"y":310}],"route":[0,1,2]}]],`
@@ -170,4 +188,16 @@ test "a star that couldn't be saved is saved with the next change, on any day" {
   expect tab.texts(css(".record")) == ["★ 12 yd"] and turns(tab) == ["", "1", "", "", ""]
   choose_day(tab, 21)
   expect turns(tab) == ["1", "2", "3"]
+}
+
+test "a day that couldn't be saved as the last is saved with the next change, or the next Undo" {
+  tab = open_page()
+  tab.set_storage_full(true)
+  choose_day(tab, 22)
+  toggle(tab, ["Ceiling fan"])
+  expect tab.stored(:local, last_day_key) is none
+
+  tab.set_storage_full(false)
+  tab.click(each("Hint", "Undo"))
+  expect tab.stored(:local, last_day_key) == `"tuesday"`
 }

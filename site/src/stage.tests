@@ -279,3 +279,15 @@ test "an arrow key takes a piece past a long row of others, and back" {
   tab.press_in(handle("Drum 1"), "left")
   expect place_of(tab, "Drum 1") == "translate(390 140)"
 }
+
+test "an arrow key with no free step ahead moves nothing, and leaves nothing to undo" {
+  tab = open_page()
+  press_arrow(tab, "Hat stand 2", "right", 10)
+  press_arrow(tab, "Hat stand 1", "right", 47)
+  expect place_of(tab, "Hat stand 2") == "translate(870 310)"
+  expect place_of(tab, "Hat stand 1") == "translate(810 310)"
+  tab.press_in(handle("Hat stand 1"), "right")
+  expect place_of(tab, "Hat stand 1") == "translate(810 310)"
+  tab.click("Undo")
+  expect place_of(tab, "Hat stand 1") == "translate(800 310)"
+}
