@@ -2,10 +2,11 @@
 import ./bulk { bulk, bulk_when_threaded, feeding_adds_no_bulk, joining_adds_no_bulk }
 import ./days { most_tape, most_ticks }
 import ./geometry { Point, path_start, to_units }
+import ./lever { levers_to_tip, tip }
 import ./prop { Prop, fullest_coil, lamp_drop, lamp_trigger, patience, sweep_ticks }
 import ./rig { Rig, most_pieces, office_fills_up }
 import ./sag { Sag }
-import ./spans { Span, lands_on, longest_span, props_of, spans_along }
+import ./spans { Span, longest_span, props_of, spans_along }
 import ./tape { Tape, inch, yard }
 
 // Slack that nothing holds back is hauled toward the broker by this much in a tick.
@@ -118,8 +119,6 @@ pub fn Contraption.load_on(self, index: Int) -> Int {
   (@hanging(turn) + @hanging(turn + 1)) / 2
 }
 
-fn Contraption.has_had_a_fall(self) -> Bool { @props.any(prop => prop.fell_at is not none) }
-
 spec fn Contraption.is_slipping(self) -> Bool {
   @slip is some(slip) and @tick < slip.tick + slip_ticks
 }
@@ -180,9 +179,10 @@ pub fn Contraption.run(edit self, printed: Int) {
   before = copy self
   @tick += 1
   @feed(printed)
-  @work_devices()
+  fed = copy @tape
+  @lower_lamps()
   @weigh()
-  if @has_had_a_fall() { @catch_tape(before) }
+  for lever in levers_to_tip(before, fed, self) { tip(edit @props, lever, @tick) }
 }
 
 // Runs for one tick of the finale.
@@ -280,8 +280,8 @@ fn Contraption.wanted_on(self, turn: Int) -> Int {
   }
 }
 
-fn Contraption.work_devices(edit self) {
-  // No device eases a piece's strain, or knocks one over.
+fn Contraption.lower_lamps(edit self) {
+  // No lamp eases a piece's strain, or knocks one over.
   claim every index, prop in @props {
     prop.strain == (old @props)[index].strain and prop.fell_at == (old @props)[index].fell_at
   }
@@ -289,55 +289,8 @@ fn Contraption.work_devices(edit self) {
   claim every index, prop in @props { prop.kind == (old @props)[index].kind }
   claim old @has_lamp() or identical(@spans, old @spans)
 
-  // Until something falls, tape can only have come down from where it was strung.
-  if not @has_had_a_fall() {
-    for index in 0..@props.size {
-      if @props[index].is_level_lever() and @is_pressed_on(@props[index].hook) { @tip(index) }
-    }
-  }
-
   for turn in 0..@route.size {
     if @props[@route[turn]].kind == :lamp { @lower_lamp(turn) }
-  }
-}
-
-// A lever rings its bell as it tips, and that wakes the clerk.
-fn Contraption.tip(edit self, index: Int) {
-  @props[index].start(@tick)
-  for edit prop in @props {
-    if prop.kind == :clerk { prop.start(@tick) }
-  }
-}
-
-fn Contraption.is_pressed_on(self, pan: Point) -> Bool {
-  for turn, span in @spans {
-    if span.presses_on(pan, @hanging(turn)) { return true }
-  }
-
-  false
-}
-
-// After a fall, tape can be anywhere, so a lever goes by how it has moved since the tick before.
-fn Contraption.catch_tape(edit self, before: Contraption) {
-  claim never panics
-
-  if not @props.any(prop => prop.is_level_lever()) { return }
-
-  // Spans are paired by the hook that they lead to, so one that has just begun to drop is paired
-  // with both that it was made from.
-  var moves = List<(List<Sag>, List<Sag>)>(), was = List<Sag>()
-  for turn in 0..before.spans.size {
-    was.append(before.curves(turn))
-    if moves.size < @spans.size and before.route.get(turn) == @route.get(moves.size) {
-      moves.push((replace(edit was, []), @curves(moves.size)))
-    }
-  }
-
-  for index in 0..@props.size {
-    lever = copy @props[index]
-    if lever.is_level_lever() and moves.any(((from, to)) => lands_on(lever.hook, from, to)) {
-      @tip(index)
-    }
   }
 }
 

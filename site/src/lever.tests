@@ -4,14 +4,11 @@ import ./act { Act }
 import ./audience {
   bill, choose_day, handle, notice_at_the_end, open_page, place_of, press_arrow, toggle,
 }
-import ./contraption { Contraption }
 import ./days { Day }
 import ./furniture { Kind, Piece }
-import ./geometry { Point, to_units }
 import ./playbill { opening_rig }
 import ./ribbon { span_path }
 import ./rig { Rig }
-import ./sag { Sag }
 import ./staging { Meddling, players_rigs, run_for, strung }
 import ./tape { inch }
 

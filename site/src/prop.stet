@@ -17,9 +17,6 @@ pub const spin_seconds = 8
 pub const lamp_trigger = 2 * yard
 pub const lamp_drop = 70
 
-// A lever's pan reaches this far on each side of its middle.
-pub const pan_reach = 24.0
-
 pub type Prop {
   pub readonly kind: Kind,
   pub readonly hook: Point,
@@ -38,8 +35,6 @@ pub fn Prop.new(piece: Piece) -> Prop {
 }
 
 pub fn Prop.has_started(self) -> Bool { @started_at is not none }
-
-pub fn Prop.is_level_lever(self) -> Bool { @kind == :lever and not @has_started() }
 
 // Nothing starts twice.
 pub fn Prop.start(edit self, tick: Int) { @started_at = @started_at else tick }

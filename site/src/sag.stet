@@ -24,6 +24,8 @@ fn half_phase(ratio: F64) -> F64 {
   z
 }
 
+pub fn Sag.runs_leftward(self) -> Bool { @to.x < @from.x }
+
 // `part` is how far across, from 0 to 1.
 fn Sag.at(self, part: F64) -> Point {
   phase = @first + (@last - @first) * part
@@ -43,21 +45,6 @@ pub fn Sag.lowest_between(self, left: F64, right: F64) -> F64? {
 
   (one, other) = ((left - @from.x) / width, (right - @from.x) / width)
   @at(@bottom().clamp(min(one, other), max(one, other)).clamp(0.0, 1.0)).y
-}
-
-// Does the same for tape that hangs in several curves, one after another. Where it doubles back,
-// each strand has a level of its own.
-pub fn strands_between(curves: [Sag], left: F64, right: F64) -> List<F64> {
-  var levels = List<F64>(), is_leftward = false
-  for curve in curves {
-    level = curve.lowest_between(left, right) else continue
-    goes_on = (curve.to.x < curve.from.x) == is_leftward
-    so_far = if goes_on { levels.pop() } else { none }
-    levels.push(max(level, so_far else level))
-    is_leftward = curve.to.x < curve.from.x
-  }
-
-  levels
 }
 
 pub fn Sag.path(self) -> List<Point> {

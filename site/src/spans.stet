@@ -1,9 +1,9 @@
 // The spans between a rig's hooks, and how much tape each has room for.
 import ./furniture { floor, hand, is_in_room, spout }
 import ./geometry { Point, to_tape, to_units }
-import ./prop { Prop, lamp_drop, lamp_trigger, pan_reach }
+import ./prop { Prop, lamp_drop, lamp_trigger }
 import ./rig { Rig, taut_length }
-import ./sag { Sag, length_down_to, strands_between }
+import ./sag { Sag, length_down_to }
 import ./tape { yard }
 
 // No span in this room wants more tape than this.
@@ -33,36 +33,6 @@ fn Span.new(from: Point, to: Point, gathers: Bool) -> Span {
 
 // What it holds in the end: a full loop, or else taut tape.
 pub fn Span.room(self) -> Int { max(@full, @taut) }
-
-// Tape presses on a lever's pan only by sagging onto it, and not if it was strung below. A slope
-// may be strung below one rim and yet over the middle, so that's tried by itself too.
-pub fn Span.presses_on(self, pan: Point, length: Int) -> Bool {
-  [pan_reach, 0.0].any(reach => @reaches(pan, reach, length) and not @reaches(pan, reach, @taut))
-}
-
-// Whether this length of tape would hang as low as a pan, within `reach` of its middle.
-fn Span.reaches(self, pan: Point, reach: F64, length: Int) -> Bool {
-  curve = Sag(@from, @to, to_units(length))
-  curve.lowest_between(pan.x - reach, pan.x + reach) is some(level) and level >= pan.y
-}
-
-// Whether tape that hung in one set of curves has come down on a pan, on its way to another. It's
-// tried over the whole pan and over the middle, as sagging tape is.
-pub fn lands_on(pan: Point, before: [Sag], after: [Sag]) -> Bool {
-  for reach in [pan_reach, 0.0] {
-    was = strands_between(before, pan.x - reach, pan.x + reach)
-    now = strands_between(after, pan.x - reach, pan.x + reach)
-    if was.size == now.size {
-      for at, level in was {
-        if level < pan.y <= now[at] { return true }
-      }
-    } else if was.max() is some(lowest) and now.max() is some(level) and lowest < pan.y <= level {
-      return true
-    }
-  }
-
-  false
-}
 
 pub fn spans_along(props: [Prop], route: [Int]) -> List<Span> {
   var spans = List<Span>(), from = spout, is_flung = false
