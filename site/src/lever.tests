@@ -9,7 +9,7 @@ import ./furniture { Kind, Piece }
 import ./playbill { opening_rig }
 import ./ribbon { span_path }
 import ./rig { Rig }
-import ./staging { Meddling, players_rigs, run_for, strung }
+import ./staging { Meddling, played_out, players_rigs, run_for, strung, threaded }
 import ./tape { inch }
 
 fn clerk_with_lever_at(x: Int, y: Int) -> Contraption {
@@ -102,6 +102,13 @@ test "tape that drops from a toppled hat stand tips a lever as it lands, and not
   expect not machine.props[2].has_started()
   machine.run(inch)
   expect machine.props[2].has_started()
+}
+
+test "falling tape tips a lever even in a tick when its two strands over the pan become one" {
+  rig = threaded([
+    (:hat_stand, 870, 310), (:hat_stand, 770, 310), (:pulley, 815, 174), (:lever, 780, 508),
+  ])
+  expect played_out(:monday, rig).machine.props[3].started_at == 384
 }
 
 // Adds a lever wherever there's room on a grid, so that one lunch tries many pans.
