@@ -6,17 +6,18 @@ import ./audience {
   Stored, choose_day, last_day_key, old_save_key, open_on, open_page, record_key, rigs_key, toggle,
   turns,
 }
-import ./book { Book, read_book, read_rigs }
 import ./day_rigs { DayRigs }
 import ./days { Day }
+import ./old_save { OldSave, read_old_save }
 import ./playbill { house_rig, opening_rig }
 import ./rig { Rig }
+import ./saved_rigs { read_rigs }
 
 test "a rig that was saved with other furniture is passed over" {
-  var book = Book {}
-  book.rigs[:monday] = opening_rig(:friday)
-  book.put_aside[:monday] = opening_rig(:friday)
-  expect book.rigs_for(:monday) == DayRigs { on_stage: opening_rig(:monday), aside: none }
+  var save = OldSave {}
+  save.rigs[:monday] = opening_rig(:friday)
+  save.put_aside[:monday] = opening_rig(:friday)
+  expect save.rigs_for(:monday) == DayRigs { on_stage: opening_rig(:monday), aside: none }
 }
 
 // Each of these is JSON, and none is a day, a rig, a record or a list of them.
@@ -75,7 +76,7 @@ fn expect_only_the_blotted_lost(blots: [Blot]) {
     .raw("records", blotted_list(blots, :records, records))
     .finish()
 
-  expect read_book(text) == Book {
+  expect read_old_save(text) == OldSave {
     last_day,
     rigs: unblotted(blots, :rigs, rigs),
     put_aside: unblotted(blots, :put_aside, put_aside),
@@ -173,7 +174,7 @@ fn own_rig(day: Day, is_aside: Bool) -> Rig {
 type Blows = List<(Day, Bool, Damage)> where it.size <= 4
 
 // The same things, saved in one piece or else a key apiece.
-fn stored_as(full: Book, is_one_piece: Bool) -> Stored {
+fn stored_as(full: OldSave, is_one_piece: Bool) -> Stored {
   var stored = Stored()
   if is_one_piece {
     stored[old_save_key] = json.encode(full)
@@ -198,7 +199,7 @@ fn rigs_read(tab: BrowserTab, rigged: Day) -> DayRigs {
 }
 
 fn expect_only_these_lost(blows: Blows, is_one_piece: Bool) {
-  var full = Book { last_day: :tuesday }
+  var full = OldSave { last_day: :tuesday }
   for rigged in Day.all {
     full.rigs[rigged] = own_rig(rigged, false)
     full.put_aside[rigged] = own_rig(rigged, true)
@@ -265,14 +266,14 @@ test "a record or a last day that can't be read costs only itself" with test_tab
 }
 
 test "a key that can't be read at all costs only what was under it" with test_tabs {
-  full = Book {
+  full = OldSave {
     last_day: :tuesday,
     rigs: Map.of(Day.all, rigged => (rigged, own_rig(rigged, false))),
     records: Map.of([Day.monday, :tuesday], won => (won, 100 + won.date)),
   }
 
   // An older save lies underneath, with another last day and another rig.
-  var stored = stored_as(full, false), older = Book { last_day: :friday }
+  var stored = stored_as(full, false), older = OldSave { last_day: :friday }
   older.rigs[:tuesday] = house_rig(:tuesday)
   stored[old_save_key] = json.encode(older)
   (its_rigs, record) = (rigs_key(:tuesday), record_key(:tuesday))

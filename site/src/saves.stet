@@ -3,27 +3,29 @@
 // another's.
 import json
 import storage
-import ./book { Book, read_book, read_rigs, record_after }
 import ./day_rigs { DayRigs }
 import ./day_slots { day_slots }
 import ./days { Day }
+import ./old_save { OldSave, read_old_save }
 import ./rig { Rig }
+import ./saved_rigs { read_rigs }
+import ./stars { record_after }
 
 pub helper saves(on.outside_change) {
   // This stands in for whatever has no key of its own yet. It isn't copied out or written to, since
   // two windows that did that at once could undo each other's work.
-  live book = storage.slot(
+  live earlier = storage.slot(
     "uninformed-broker",
-    Book {},
-    from_text: read_book,
+    OldSave {},
+    from_text: read_old_save,
     on.outside_change: on.outside_change(),
   )
 
-  live chosen = storage.slot("uninformed-broker/last-day", @book.value.last_day)
+  live chosen = storage.slot("uninformed-broker/last-day", @earlier.value.last_day)
 
   live rigs = day_slots<DayRigs>(
     "rigs",
-    day => @book.value.rigs_for(day),
+    day => @earlier.value.rigs_for(day),
     (day, text) => read_rigs(day, text),
     on.outside_change: on.outside_change(),
   )
@@ -34,14 +36,14 @@ pub helper saves(on.outside_change) {
 
   pub fn rigs_for(day: Day) -> DayRigs { @rigs.value(day) }
 
-  // A window that's still on an earlier version of the page puts its wins in the book.
+  // A window that's still on an earlier version of the page puts its wins in the old save.
   pub fn record_for(day: Day) -> Int? {
-    [@records.value(day), @book.value.records.get(day)].filter_map(record => record).max()
+    [@records.value(day), @earlier.value.records.get(day)].filter_map(record => record).max()
   }
 
   // Takes in whatever this tab has slept through, and tries again any save that has failed.
   pub fn refresh() {
-    @book.read_again()
+    @earlier.read_again()
     @rigs.refresh()
     @records.refresh()
     if @chosen.has_failed {

@@ -61,7 +61,7 @@ type Subject = last_day | rigs(Day) | record(Day)
 test "saves about different things never write to the same key, and a look writes nothing" {
   set_time_limit(120s)
   tab = open_page()
-  old_save = Book { last_day: :friday, rigs: Map.of(Day.all, day => (day, winning_rig(day))) }
+  old_save = OldSave { last_day: :friday, rigs: Map.of(Day.all, day => (day, winning_rig(day))) }
   tab.store(:local, old_save_key, json.encode(old_save))
   expect writes_of(tab, () => tab.reload()).is_empty()
   tab.set_frame_rate(4)
@@ -100,8 +100,8 @@ fn play_lunch(tab: BrowserTab, day: Day) {
   tab.click("Back to the rigging")
 }
 
-fn monday_and_tuesday() -> Book {
-  Book {
+fn monday_and_tuesday() -> OldSave {
+  OldSave {
     last_day: :tuesday,
     rigs: Map.of([Day.monday, :tuesday], day => (day, winning_rig(day))),
     records: Map.of([Day.monday, :tuesday], day => (day, 100 + day.date)),

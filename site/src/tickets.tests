@@ -1,7 +1,7 @@
 import json
 import test_tabs { css, wait }
 import ./audience { choose_day, handle, old_save_key, open_page, toggle, windows }
-import ./book { Book }
+import ./old_save { OldSave }
 
 with test_tabs
 
@@ -33,7 +33,7 @@ test "in any window, records add to what the tickets show, and all of it fits" {
   set_time_limit(120s)
   tab = open_page()
   words = css(".tickets :is(b, small)")
-  all_won = Book { records: Map.of(Day.all, day => (day, 100 + day.date)) }
+  all_won = OldSave { records: Map.of(Day.all, day => (day, 100 + day.date)) }
   for (width, height) in windows {
     tab.resize(width, height)
     tab.store(:local, old_save_key, none)
