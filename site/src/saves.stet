@@ -1,36 +1,49 @@
-// Where things are kept in the browser. That has no lock, and keeps the last write to each key. So
-// each day's rigs, each day's record and the last day have a key apiece, and no save writes
-// another's.
+// What's remembered between visits, and where it's kept in the browser.
+//
+// The browser has no lock, and keeps the last write to each key. So each day's rigs, each day's
+// record and the last day have a key apiece, and no save writes another's. Earlier versions saved
+// everything in one piece, under the prefix alone.
 import json
 import storage
 import ./day_rigs { DayRigs }
-import ./day_slots { day_slots }
+import ./day_slots { day_slots, save_again }
 import ./days { Day }
 import ./old_save { OldSave, read_old_save }
 import ./rig { Rig }
 import ./saved_rigs { read_rigs }
 import ./stars { record_after }
 
+const prefix = "uninformed-broker"
+
+// This is written out in full, since only then does the compiler check that it never changes.
+const chosen_key = "uninformed-broker/last-day"
+
+fn day_key(day: Day, name: Str) -> Text { "{prefix}/{day.name}/{name}" }
+
 pub helper saves(on.outside_change) {
   // This stands in for whatever has no key of its own yet. It isn't copied out or written to, since
   // two windows that did that at once could undo each other's work.
   live earlier = storage.slot(
-    "uninformed-broker",
+    prefix,
     OldSave {},
     from_text: read_old_save,
     on.outside_change: on.outside_change(),
   )
 
-  live chosen = storage.slot("uninformed-broker/last-day", @earlier.value.last_day)
+  live chosen = storage.slot(chosen_key, @earlier.value.last_day)
 
   live rigs = day_slots<DayRigs>(
-    "rigs",
+    day => day_key(day, "rigs"),
     day => @earlier.value.rigs_for(day),
     (day, text) => read_rigs(day, text),
     on.outside_change: on.outside_change(),
   )
 
-  live records = day_slots<Int?>("record", _ => none, (_, text) => json.try_decode<Int?>(text))
+  live records = day_slots<Int?>(
+    day => day_key(day, "record"),
+    _ => none,
+    (_, text) => json.try_decode<Int?>(text),
+  )
 
   pub live last_day = if @chosen.is_unreadable { Day.monday } else { @chosen.value }
 
@@ -46,9 +59,7 @@ pub helper saves(on.outside_change) {
     @earlier.read_again()
     @rigs.refresh()
     @records.refresh()
-    if @chosen.has_failed {
-      @chosen.change(_ => {})
-    }
+    if @chosen.has_failed { save_again(@chosen) }
   }
 
   pub fn turn_to(day: Day) {
