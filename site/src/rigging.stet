@@ -96,7 +96,11 @@ pub fn forget_hint() { @last_hint = none }
 pub fn undo() {
   let_go()
   var trail = @trails.get(@day) else return
-  if trail.history.undo(edit trail.end) and save(@rigs, trail.end) { @trails[@day] = trail }
+  if not trail.history.undo(edit trail.end) { return }
+
+  seen = copy @rigs
+  @saved.refresh()
+  if save(seen, trail.end) { @trails[@day] = trail }
 }
 
 pub fn press(spot: Point, reach: F64) { @gesture = Grip.press(@settled, spot, reach) }

@@ -67,9 +67,9 @@ pub helper saves(on.outside_change) {
     @chosen.set(day)
   }
 
-  // Returns false if the day's rigs aren't the ones that were seen.
+  // Returns false if the day's rigs aren't the ones that were seen. The caller refreshes first,
+  // once it has noted what the player saw.
   pub fn replace_rigs(day: Day, seen: DayRigs, next: DayRigs) -> Bool {
-    refresh()
     @rigs.change(day, it => it.replace(seen, next))
   }
 
