@@ -1,3 +1,4 @@
+/* The foot of the poster. On a narrow screen, steady_buttons.css gives it a least height. */
 .company {
   margin-top: 30px;
   text-align: center;
@@ -27,11 +28,4 @@
   > :first-child { flex-grow: 3 }
   dl > * { padding-block: 1px; border: 0 }
   kbd kbd { border-color: var(--ink); background: var(--paper); color: var(--ink) }
-}
-
-/* Under the buttons there's always a window's height of page, counting the rest of the panel.
-   Otherwise, at the page's foot, the browser would scroll them down as rows went. */
-@media (max-width: 960px) {
-  .company { display: flex; flex-direction: column; min-height: calc(100vh - 160px) }
-  .company ul { flex: 1; align-content: space-evenly }
 }

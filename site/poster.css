@@ -72,6 +72,7 @@
 .house { display: grid; grid-template-columns: minmax(0, 1fr) var(--wings); gap: 0 18px; padding: 0 }
 .ring { position: relative; align-self: start; border: 4px solid var(--ink); container-type: inline-size }
 
+/* Its first cell also has a hidden boast, from steady_buttons.css. */
 .billing {
   display: grid;
   grid-template-columns: 1fr 52cqw 1fr;
@@ -91,10 +92,6 @@
   .lettering { height: 6.2cqw; filter: drop-shadow(2px 2px 0 var(--ink)) }
   b { display: block; color: #ffd96a; font-size: 1.3em; font-style: normal }
   .caution { color: #ffd96a; font-style: normal; font-weight: bold }
-
-  /* It keeps room for its longest boast, since a change in its height would move the buttons. */
-  &::before { content: attr(data-longest-boast); visibility: hidden; font-style: italic }
-  &::before, .boast { grid-area: 1 / 1 }
 }
 
 .last-price {

@@ -3,6 +3,7 @@
 @import "./poster.css";
 @import "./wings.css";
 @import "./company.css";
+@import "./steady_buttons.css";
 
 @palette { color: #a8231a; gray: warm }
 

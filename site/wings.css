@@ -91,10 +91,7 @@
   .tools button { height: 28px; min-height: 0; padding-block: 0 }
 }
 
-/* Under the stage the panel is as tall as what's in it, so the rigger's buttons go above all that
-   a press can lengthen or shorten. */
+/* Under the stage the panel is as tall as what's in it, and steady_buttons.css reorders it. */
 @media (max-width: 960px) {
   .wings { min-height: 0; padding: 12px 8px 0; contain: none }
-  .wings > .primary, .tape-left { order: -2 }
-  .wings > header, .tools:has(.choices) { order: -1 }
 }
