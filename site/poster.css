@@ -104,42 +104,7 @@
 
   i { color: var(--teal) }
   b { flex: 1; padding: 5px; background: var(--paper); font: bold 1rem var(--font-tape); letter-spacing: 0.1em; text-align: center }
-  .ruinous { background: #d41a0f; color: #fff }
-}
-
-.notice {
-  position: absolute;
-  top: 11cqw;
-  left: 17cqw;
-  display: grid;
-  gap: 0.7rem;
-  justify-items: center;
-  width: 48cqw;
-  padding: 1.4rem 1.6rem 1.6rem;
-  border: 6px double var(--ink);
-  background: var(--cream);
-  box-shadow: 8px 8px 0 #0007;
-  font-size: 1.1rem;
-  line-height: 1.3;
-  text-align: center;
-  rotate: -2deg;
-
-  h2, p { margin: 0 }
-  .lettering { height: 7cqw; filter: drop-shadow(2px 2px 0 var(--gold)) }
-  &.won h2 { color: var(--red) }
-}
-
-/* A loss can have three causes, so its notice is wider and closer set, to stay within the stage. */
-@media (min-width: 641px) {
-  .notice:not(.won) {
-    top: 27.5cqw;
-    left: 6cqw;
-    gap: 1.1cqw;
-    width: 63cqw;
-    padding: 2cqw 2.4cqw 2.4cqw;
-    font-size: clamp(0.9rem, 2.2cqw, 1.1rem);
-    translate: 0 -50%;
-  }
+  .ruinous { background: var(--ruinous); color: #fff }
 }
 
 @media (max-width: 1180px), (max-height: 750px) {
@@ -169,11 +134,6 @@
   .last-price { display: flex }
 }
 
-/* Here a win's notice would otherwise hang over the last price. */
-@media (min-width: 641px) and (max-width: 960px) {
-  .notice.won { top: 4cqw; left: 6cqw; width: 63cqw; font-size: clamp(0.9rem, 2.2cqw, 1.1rem) }
-}
-
 @media (max-width: 640px) {
   .poster { padding: 8px 4px 16px; border: 0; box-shadow: none }
   .tickets { gap: 2px }
@@ -184,6 +144,4 @@
   .billing { grid-template-columns: 1fr; gap: 4px; padding: 12px }
   .billing .lettering { height: 10cqw }
   .billing b { display: inline; font-size: 1em }
-  .notice { position: static; width: auto; padding: 1rem; box-shadow: none; rotate: none }
-  .notice .lettering { height: 12cqw }
 }

@@ -1,6 +1,7 @@
 @import "stet/look";
 @import "./art.css";
 @import "./poster.css";
+@import "./notice.css";
 @import "./wings.css";
 @import "./company.css";
 @import "./steady_buttons.css";
@@ -14,6 +15,7 @@
   --paper: #fdf5dc;
   --cream: #f2e2b8;
   --red: #a8231a;
+  --ruinous: #d41a0f;
   --gold: #e2aa32;
   --teal: #235a5c;
   --font-sans: "Century Schoolbook", Georgia, "Liberation Serif", serif;

@@ -73,7 +73,7 @@
   text-align: center;
 
   &:not(:last-child) { color: #6d6555 }
-  &.ruinous { background: #d41a0f; color: #fff }
+  &.ruinous { background: var(--ruinous); color: #fff }
 }
 
 /* Beside the stage, the running order's rows are closer, to leave room for the buttons. */
