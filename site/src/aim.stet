@@ -5,8 +5,8 @@ import ./rig { Rig }
 
 pub type Target = piece(Int) | span(Int)
 
-// A piece's bulk is all that's within a radius of the line from its hook to another point.
-table bulk(kind: Kind) -> (Point, F64) {
+// A piece's outline takes in all that's within a radius of the line from its hook to another point.
+table outline(kind: Kind) -> (Point, F64) {
   :hat_stand => (point(0, 270), 20.0)
   :pulley    => (point(0, 0), 26.0)
   :fan       => (point(0, -36), 36.0)
@@ -23,7 +23,7 @@ fn distance_to_line(spot: Point, from: Point, to: Point) -> F64 {
 }
 
 fn miss(piece: Piece, spot: Point) -> F64 {
-  (end, radius) = bulk(piece.kind)
+  (end, radius) = outline(piece.kind)
   distance_to_line(spot, piece.hook(), piece.hook() + end) - radius
 }
 

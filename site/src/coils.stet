@@ -1,7 +1,7 @@
 // The shapes that tape takes when it isn't hanging: coiled, heaped, or folded on the floor. Each is
 // a path with the length of the tape that's in it.
 import ./days { Day }
-import ./furniture { floor, hand }
+import ./furniture { floor, hand, seat_x }
 import ./geometry { Point, distance, least, point, to_units }
 
 // Lays tape along a track, whose points are numbered from 0, for as far as leaves just enough to
@@ -52,10 +52,13 @@ pub fn heap(day: Day, delivered: Int) -> List<Point> {
   good_news + laid(to_units(delivered - day.news()), hand, step => over_him(step, steps_to_hat))
 }
 
-// Each day's burial is paper enough to top the crown of his hat, which is at (1060, 250).
+// This is kept apart from `seat_x`, which places the heap, so that a slip there fails the claim.
+const crown_of_hat = point(1060, 250)
+
+// Each day's burial is paper enough to top his hat.
 const burying_days = Day.all.filter(
   day => heap(day, day.news() + day.burial())
-    .any(spot => (spot.x - 1060.0).abs() < 30.0 and spot.y < 250.0)
+    .any(spot => (spot.x - crown_of_hat.x).abs() < 30.0 and spot.y < crown_of_hat.y)
 )
 
 claim every day: Day { burying_days.has(day) }
@@ -72,7 +75,7 @@ fn over_him(step: F64, steps_to_hat: F64) -> Point {
   height = min(step / steps_to_hat, 1.0)
   sweep = (118.0 - 92.0 * height * height) * (step * 0.087).cos()
   curl = point((step * 0.4).cos(), (step * 0.4).sin()) * (23.0 + 6.0 * (step * 0.13).sin())
-  point(1060.0 + sweep, 600.0 - 375.0 * height) + curl
+  point(seat_x + sweep, 600.0 - 375.0 * height) + curl
 }
 
 // Tape that would hang below the floor lies on it in folds, which come this far toward the

@@ -19,6 +19,9 @@ pub proof fn room_is_small(from: Point, to: Point) {
 pub const spout = point(132, 408)
 pub const hand = point(958, 408)
 
+// The broker sits this far across the room.
+pub const seat_x = 1060.0
+
 // `bears` is the most yards of tape that can hang from one. Its hook can be put at any y from
 // `highest` to `lowest`.
 pub table Kind | title: Str    | bears: Int | highest: Int | lowest: Int {

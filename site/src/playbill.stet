@@ -6,9 +6,9 @@ import ./rig { Rig }
 
 // Each piece has the spot where it's found, and then its spot in the house's own rig, which threads
 // them in this order.
-type Company = List<(Kind, (Int, Int), (Int, Int))>
+type Inventory = List<(Kind, (Int, Int), (Int, Int))>
 
-table company(day: Day) -> Company {
+table inventory(day: Day) -> Inventory {
   :monday         => [
     (:hat_stand, (340, 310), (300, 310)),
     (:pulley, (560, 110), (560, 80)),
@@ -80,13 +80,13 @@ fn arranged(pieces: [Piece]) -> Rig {
 
 // The office as the player finds it. On the first day, one hat stand is threaded as an example.
 pub fn opening_rig(day: Day) -> Rig {
-  var rig = arranged(company(day).map(((kind, (x, y), _)) => Piece { kind, x, y }))
+  var rig = arranged(inventory(day).map(((kind, (x, y), _)) => Piece { kind, x, y }))
   if day == :monday { rig.toggle(0) }
   rig
 }
 
 pub fn house_rig(day: Day) -> Rig {
-  var rig = arranged(company(day).map(((kind, _, (x, y))) => Piece { kind, x, y }))
+  var rig = arranged(inventory(day).map(((kind, _, (x, y))) => Piece { kind, x, y }))
   for index in 0..rig.pieces.size { rig.toggle(index) }
   rig
 }

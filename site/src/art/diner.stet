@@ -1,10 +1,11 @@
 // The broker at his lunch.
 import math { tau }
 import ../days { Day }
+import ../furniture { seat_x }
 import ../geometry { point }
 import ../lunch { Course, course_at }
 
-const seat = "translate(1060 0)"
+const seat = "translate({seat_x} 0)"
 
 // All of him but his face. `eaten` stops when he does, which leaves his fork in the air.
 pub view Diner(day: Day, eaten: Int) {

@@ -1,13 +1,17 @@
 // The room itself, and the ticker.
 import ../days { Day }
-import ../furniture { room_height, room_width, spout }
+import ../furniture { room_height, room_width, seat_x, spout }
 
 // This is a picture of its own, so that it isn't painted again in each frame.
 pub view Backdrop(day: Day) {
   <svg class="backdrop" viewBox="0 0 {room_width} {room_height}" aria-hidden="true">
     <rect class="wall" width="1200" height="660"/>
     for ray in 0..18 {
-      <path class="ray" d="M0 0L1300 -113V113Z" transform="translate(1060 350) rotate({ray * 20})"/>
+      <path
+        class="ray"
+        d="M0 0L1300 -113V113Z"
+        transform="translate({seat_x} 350) rotate({ray * 20})"
+      />
     }
     for bay in 0..3 { <Bay number={bay}/> }
     <rect class="wainscot" y="462" width="1200" height="100"/>
@@ -20,7 +24,7 @@ pub view Backdrop(day: Day) {
       <path class="seam" d="M{600 + board * 52} 562L{600 + board * 68} 660"/>
     }
     <ellipse class="limelight" cx="1050" cy="610" rx="170" ry="34"/>
-    <circle class="halo" cx="1060" cy="350" r="112"/>
+    <circle class="halo" cx={seat_x} cy="350" r="112"/>
     <rect class="cornice" width="1200" height="22"/>
     <path class="dentils" d="M0 26H1200"/>
     <Calendar day={day}/>

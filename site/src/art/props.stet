@@ -1,6 +1,6 @@
 // The furniture. Each piece is drawn with its hook at the origin.
 import ../furniture { Kind, floor }
-import ../prop { Prop }
+import ../prop { Prop, patience }
 
 // `tumble` is how far it has turned, in degrees, on its way to the broker.
 pub view Figure(prop: Prop, tick: Int, tumble: F64) {
@@ -21,7 +21,7 @@ view Mounting(prop: Prop) {
 fn hangs(kind: Kind) -> Bool { kind is :pulley | :fan | :drum | :lamp }
 
 fn pose(prop: Prop, tick: Int, tumble: F64) -> Text {
-  wobble = F64(tick).sin() * F64(min(prop.strain, 50)) / 20.0
+  wobble = F64(tick).sin() * F64(min(prop.strain, patience)) / 20.0
   fell_at = prop.fell_at else return "rotate({wobble + tumble})"
   time = min(F64(tick - fell_at) / 30.0, 1.0)
   fallen = time * time
