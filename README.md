@@ -1,124 +1,167 @@
 # The Great Uninformed Broker
 
-String ticker tape round an office, so that news of the 1929 crash reaches the broker only after he has finished his lunch. There are seven October days, each with a faster ticker and a longer lunch.
+This is a puzzle game about delaying bad news. You string ticker tape round an office, so that word of the 1929 crash reaches the broker only after he has finished his lunch. There are seven October days, each with a faster ticker and a longer lunch. All are open from the start, and the prices are invented.
 
-It's a web page of HTML and SVG, written in Stet. Stet's pages are experimental, and this one has been tried only in Chromium. It needs Node 22.15 or later to run.
+## Running it
+
+It's a web page of HTML and SVG, written in Stet, and it needs Node 22.15 or later.
 
     stet run --watch       # serves it, and prints the address
     stet test --scripts    # runs the tests, and the scripts that drive Chromium
     stet prove             # proves the claims
     stet release           # writes the site to site/dist
 
-## How to play
+## Winning Monday
 
-- **Click** a piece of furniture to thread it next, or **pull the tape** over its hook. Click again to unthread it. **Drag** a piece to move it, or a row of the running order to change its turn. With a keyboard, Tab to a piece and use the arrows and Enter. An arrow takes it past any others that are in the way.
+1. Open the page for the first time. Monday's ticker prints 27 inches a second for a 16-second lunch, so the red bill under the stage says "12 are wanted". That many yards have to be kept from his hand. Only the left hat stand is threaded, and the bill reads "Hat stand 1 is overloaded" and "Room for 8 yards".
+2. Click the pulley, which hangs from the ceiling. It takes weight off the hat stand, so the warning goes, and the bill reads "Room for 9 yards".
+3. Click the right hat stand. A second dotted loop appears, and the bill reads "Room for 13 yards". The running order shows that each piece can bear its load:
+
+       1  Hat stand 1    3.0 of 4 yd
+       2  Pulley         4.0 of 7 yd
+       3  Hat stand 2    3.7 of 4 yd
+
+4. Press **Start the ticker**, and watch the red quotation work its way round the loops.
+5. He finishes his coffee, and everything comes down on him. The notice reads "Uninformed", the bill reads "12 yards suspended", and Monday's ticket has "★ 12 yd". Press **On to Tuesday**.
+
+`stet test site/src/walkthrough.tests` plays these steps, and checks what they quote.
+
+## The rules
+
+### Rigging
+
+A *rig* is where the furniture stands, and the order in which the tape goes round it. The foot of the poster says what each piece does.
+
+- **Click** a piece to thread it next, or **pull the tape** over its hook. Click it again to unthread it, which leaves the others in order. Drag a row of the running order to change its turn.
+- **Drag** a piece to move it. It goes to the nearest spot that's allowed, unless another piece is in the way there, since no two may overlap.
+- With a keyboard, Tab to a piece, and use Enter and the arrows. An arrow takes it to the first free step along its line, however far off.
 - You thread with the tape that was printed that morning. If that doesn't reach his hand, the ticker won't start.
-- **Start the ticker.** The red quotation is printed first. Loops gather along the dotted lines, and a piece that carries more than it bears gives way.
-- **Hurry** plays lunch four times as fast, and **Sound** turns on the band. Press either while rigging, or during the act.
-- You win if he finishes his coffee first. That takes as many yards suspended as the ticker prints during lunch. "Suspended" counts all the tape between the ticker and his hand, including any that's wound on something or has slumped to the floor.
 
-The foot of the poster says what each piece does. Every day is open from the start. The prices are invented. Where the panel isn't beside the stage, as on a phone, the last price that he has read shows under the stage during an act.
+### The act
 
-**The lever** rings its bell as tape comes down on its pan from above, whether it sags or falls. Falling tape rings it as it meets the pan. Tape that's strung below the pan, or is hauled up through it, doesn't ring it. A slope that already passes under one rim has to come down on the middle.
+The ticker prints the red quotation first. Loops gather along the dotted lines, and a piece that carries more than it bears for 50 ticks in a row gives way. A tick is a sixtieth of a second.
 
-**Reset** sets up the day's opening rig, and **Show me a way** sets up the house's, which wins. A rig is your own unless it's exactly one of those two, in every place and turn. Any difference, however small, makes it yours, so the house's rig with one piece nudged counts as your own.
+You win if he finishes his coffee before the red quotation reaches his hand. That takes as many yards *suspended* as the ticker prints during lunch. All the tape between the ticker and his hand counts, even if it's wound on something or has slumped to the floor.
 
-A press of Reset, Show me a way, Hint, My rig or Undo leaves all five where they are on the screen. Where the panel is under the stage, they're above the introduction and the running order.
+**The lever** rings its bell as tape sags or falls onto its pan from above, and falling tape rings it just as it meets the pan. Tape that's strung below the pan, or is hauled up through it, doesn't ring it. A slope that already passes under one rim has to come down on the middle.
 
-Whenever Reset, Show me a way or **My rig** replaces your own rig, that rig is put aside and saved. Each day keeps only the latest. My rig brings it back, and is disabled when nothing is put aside or the same rig is on stage. So after a press of any of those three, the rig that you had is one press away, even after a reload. Undo takes back a press whole: both the rig on stage and the one put aside.
+**Hurry** plays lunch four times as fast, and **Sound** turns on the band. You can press either while rigging or during the act. Where the panel is under the stage, as on a phone, the last price that he has read shows there during an act.
 
-A win earns a star and a record only if the act began with your own rig. After a win with the house's, the notice says so. Records that are already saved stay, however they were won.
+### The estimate
 
-Rigs and records are kept in the browser, and shared by its tabs. Each day has its own Undo. A tab that has slept through another's change to the day's rig drops its own next change, and shows the newer rig.
-
-Each day's rigs, each day's record and the last day are saved apart, so however two windows are timed, neither undoes the other's record, or its change to another day's rigs. **The limit:** if two change the same day's rigs, or win the same day, at the same instant, either may stand.
-
-Earlier versions of the page saved everything in one piece. That save is still read, and never written. Its records all count, and a day has its rigs until they're next changed.
-
-A saved rig that breaks a rule costs only itself. If it was on stage, its day has the opening rig again, and if it was put aside, nothing is. A record that can't be read costs only itself too, and a last day that can't be read only opens the page on Monday. A save that can't be read at all, such as one that's cut short, loses just what was in it. That's one record, the last day or one day's two rigs, or else all of an earlier version's one piece.
-
-## Hints
-
-**Hint** gives away one piece of the house's rig. It takes the first piece in the house's running order that isn't yet both in the house's place and at the house's turn, moves it there, and threads it at that turn. The other threaded pieces keep their order. The lever comes last, and is only moved. Pieces go by name, so Hat stand 1 goes where the house has Hat stand 1. Hint is disabled while the house's rig is on stage.
-
-The day's introduction then gives way to a sentence, such as "The management has placed Hat stand 1.", which a screen reader announces. The introduction comes back when the rig next changes in any other way, the day changes, the ticker starts or the page is reloaded. A drag hides the sentence, which returns if the drag is abandoned.
-
-A hint is a change like your own. It's saved, other tabs see it, the estimate follows it, it may leave the tape too short, and one Undo takes it back. It puts no rig aside. A hinted rig is your own, and can earn a star, until it's exactly the house's.
-
-**If another piece is in the way,** the hint changes nothing, since no two pieces may overlap and a hint may move only one. It says so, as in "The management cannot place Hat stand 1 while Pulley is in the way." If several are, it names the first in the house's order. Move that piece, and press Hint again. Such a press leaves nothing for Undo to take back.
-
-## The estimate
-
-While you rig, the bill, the running order and the hooks' rings show an estimate of what the rig can hold. It takes the rig as the dotted lines show it: every loop full, every other span taut, the lamps that would sink sunk, and nothing fallen. A rig that's too long is estimated as if there were tape enough.
+While you rig, the bill, the running order and the hooks' rings show an estimate of what the rig can hold. It takes the rig as the dotted lines show it, with every loop full, every other span taut, the lamps that would sink sunk, and nothing fallen. A rig that's too long is estimated as if there were tape enough.
 
 - A piece's **load** is half of the span on each side.
 - A drum **winds** the slack of its two spans. A threaded clerk winds half of eight seconds' printing, wherever the lever is. Each winds ten yards at most.
 - The **room** is all the spans, and all that's wound.
-- A piece is **overloaded** if its load is more than it bears. On the stage, its hook is set in a solid burst.
-- Otherwise it's **doubtful** if it would be overloaded with those same loops full to the floor, but no lamp yet sunk. Its hook is set in a hollow square.
+- A piece is **overloaded** if its load is more than it bears, and its hook is then marked with a solid burst.
+- Otherwise it's **doubtful** if it would be overloaded with those same loops full to the floor, but no lamp yet sunk. Its hook is marked with a hollow square.
 
 Only what's shown is rounded: loads up to a tenth, windings down to a tenth, and the room down to a yard. No estimate keeps the ticker from starting. Once it starts, the marks go, and the bill and the rings show the real tape, which is what records count.
 
-**Its limits.** It knows nothing of timing, so it never promises a win. The first piece to give way during lunch is always one that was marked. But a marked piece may outlast lunch, and one fall can bring down unmarked pieces.
+The estimate knows nothing of timing, so it never promises a win. The first piece to give way during lunch is always one that was marked. But a marked piece may outlast lunch, and one fall can bring down unmarked pieces.
 
-**Every loss is given a cause,** by the rig that the act began with. The notice gives each of these that applies, in this order:
+### Why you lost
 
-1. The first mishap: a piece gave way, or the clerk came unwound or slept through it.
-2. How much lunch was left when the bell rang, if before the news it woke a threaded clerk who hadn't yet fallen. That isn't a mishap.
-3. That the room was less than was wanted. If it wasn't, and there was no mishap, that the tape was too slow to fill it.
+The notice gives every loss a cause, going by the rig that the act began with. It gives each of these that applies, in this order:
 
-## The rules that it keeps
+1. It tells of the first mishap, which is that a piece gave way, or that the clerk came unwound or slept through it.
+2. It says how much lunch was left when the bell rang, if before the news that woke a threaded clerk who hadn't yet fallen. That isn't a mishap.
+3. It says if the room was less than was wanted. If it wasn't, and there was no mishap, it says that the tape was too slow to fill it.
 
-The proofs cover the game's rules, and not the page. That the page gives the rules the right values, and draws and saves their answers, is only tested. So are how the tape sags, what each device does, and the gestures.
+### Your own rig, and stars
 
-| Rule | Proved | Only tested |
-|-|-|-|
-| The tape is one unbroken ribbon, and every printed inch is somewhere in the room | Each printed inch is counted in exactly one span, coil or heap (tape.stet, contraption.stet). None goes back into the ticker, or comes back from his hand (act.stet). Every hook stays in the room (prop.stet). | On generated rigs, that the drawing is one joined ribbon inside the room, with each yard at its length to within half an inch, and that no span has to stretch. At the end of a win on each day, that the page draws just that ribbon. |
-| Prices arrive in order | No tape overtakes other tape (tape.stet). He reads the prices in the order printed, each when it reaches his hand, and none after the red one (broker.stet, act.stet), which is the day's only ruinous price (quotes.stet). | On each day, that every yard on the page shows its own price, and that only the ruinous one is marked red. That prices stay in the middle of their yards, and are upright on any yard that doesn't double back. That Chromium paints the ruinous one red, with its price showing, and no other (test/red.mjs). |
-| A bad enough price stops him | He's stopped exactly when the red quotation reaches his hand. A day is won only at the end of lunch, with him not yet stopped and with the yards that the bill asks for, and is never lost with that many. A verdict never changes (act.stet). | That his fork stops. |
-| Loops gather weight | Until a win's finale, a piece of any kind gives way once it has been weighed and found overloaded enough times in a row, unless tape is still dropping from another. No other piece does. As it falls, its two spans and its coil become one span, with no tape lost (contraption.stet). | That the pieces are weighed in every tick, and so that an overloaded one ever falls. What each kind bears, that it takes 50 ticks (a tick is a sixtieth of a second), and how a fall is drawn. |
-| The bell rings when tape comes down on the pan, and only then | Nothing. | On generated rigs, from the first fall to the end of lunch, that a lever tips in the tick that drawn tape comes down through the middle of its pan, and only as drawn tape comes down on some part of it. Before a fall, that a loop which sags to the middle has tipped it, and that none tips until tape is as low as its pan. |
-| The act ends | With any rig, it's over within 10 seconds of the time allowed for lunch, plus 4 for each piece. No tick can hang or panic (act.stet, bulk.stet). | That generated rigs end within 10 seconds of the verdict, that the page goes on playing ticks, and that drawing them doesn't hang or panic. |
-| Everything comes down on him anyway | Win or lose, the act isn't over until he has heard, and a set length of paper has followed the news (act.stet). On each day, a heap of that length tops his hat (coils.stet). | On generated rigs, that the final heap, which can be a little longer, tops it too, and that the furniture lands on him after a win. |
-| The same rig always runs the same way | Extra ticks change nothing once it's over (act.stet). The compiler checks that a tick uses no clock (act.stet), and that the page uses no random numbers (app.stet). | That a collapsing rig ends in the same picture at two frame rates, and when hurried. That hiding the tab pauses an act, and that rigging in another tab doesn't alter it. |
-| Every day can be won with the furniture provided | On each day the house's rig wins, the morning's tape is enough for it, and it can be built by moving and threading the day's furniture. The compiler plays all seven (playbill.stet). A saved rig is used only if it has just that furniture (book.stet). | That those rigs win on the page, and that the ticker won't start on a rig that's too long. |
-| Each day has a faster ticker and a longer lunch | All of it (days.stet). | |
-| The first piece to give way during lunch was marked | All of it, for any rig with no lamp threaded. With a lamp, it's proved so long as no span gets more room than the estimate allowed for (forewarned.stet). | On generated rigs, that no lamp gives a span more room than that, and that no unmarked piece even wobbles before the first fall. That the page shows the marks. |
-| Every loss is given a cause | A lost act has at least one cause, and no other has any (patter.stet). | That they're the right ones, in order, and that the notice shows them. |
-| His expression never changes | Nothing, since no claim can say what a view draws. | That his face has no parameters and reads no state. In each second of a win and of a loss, that every feature keeps its outline, class, place and size, and that only hooks are drawn after it. That Chromium styles and paints it the same throughout (test/face.mjs). |
+**Reset** sets up the day's opening rig, and **Show me a way** sets up the house's, which wins. A rig is *your own* unless it's exactly one of those two, in every place and turn, so the house's rig with one piece nudged is yours.
 
-These rules hold for rigging and saving:
+A win earns a star and a record only if the act began with your own rig, and no win lowers a record. After a win with the house's rig, the notice says that it earns no star. Records that are already saved stay, however they were won.
 
-| Rule | Proved | Only tested |
-|-|-|-|
-| A rig is always a possible one | Its pieces are in bounds, their hooks are apart, and none is threaded twice (rig.stet). A saved rig is checked against those rules each time it's read. | |
-| Moving and threading do what you ask | A dragged piece goes to the nearest spot that's allowed, unless another piece is in the way there. If any step along an arrow key's line is free, however far off, the piece goes to the first that is. Threading or unthreading one piece leaves the others in order (furniture.stet, rig.stet). | That each arrow key asks for a step of the right size and direction. |
-| The estimate is as described above | Just the threaded pieces are estimated. One is marked overloaded exactly when its estimated load is more than it bears. Only drums and clerks wind, and at most ten yards. Each figure is rounded as described (estimate.stet). | The loads, windings and room themselves, and which pieces are doubtful, against a plain model on generated rigs. That the rows, the bill and the notices fit, in eight windows. |
-| A replaced rig is one press away | After Reset, Show me a way or My rig, the rig that was on stage is still there, or one of the three brings it back. Only your own rig is ever put aside (day_rigs.stet). | That it outlasts a reload, and what Undo does, partly on generated steps in two tabs. |
-| A hint places one piece | There's a hint for any rig but the house's. It's about the first piece that's out of place or out of turn, and changes no other. Either that piece ends in the house's place and at the house's turn, or nothing changes, and the piece that's blamed really is in the way (hint.stet). | The sentence's words, including the names in it, and when it shows. That one Undo takes back one hint, and that no rig is put aside, partly on random steps in two tabs. That the sentence, ten rows and the buttons fit in nine windows, though a phone has to scroll to them. |
-| A second tap on the same spot presses the same button | Nothing. | On two days, in eleven windows, with the buttons scrolled to the top and to the foot, that a press of any of the five moves none. |
-| Only your own rig earns a star | A win with the house's rig or the opening one leaves the day's record as it was. Any other win leaves a record, and none lowers one (book.stet). | That records outlast a reload, and that a win which earns nothing saves nothing. |
-| A tab doesn't write over a rig that it hasn't seen | A change is refused if the day's saved rigs aren't the ones that it was made from (day_rigs.stet). | That the page reads the save again before each change. |
-| Work on one day never costs another's star or rigs | Nothing, since it depends on the browser's keys. | On every day, with a win and each button, that saves about different things never write to the same key. That two real windows can win and rig at once (test/windows.mjs). |
-| A damaged rig, record or last day costs only itself | The routine that rescues a one-piece save keeps every rig and record that it can read, or the last of them if one day has several (book.stet). | On generated damage, that such a save is rescued at all, and that its lists are split into their entries. That the same holds of what's saved apart, and that the page opens on Monday. |
+Whenever Reset, Show me a way or **My rig** replaces your own rig, that rig is put aside and saved. Each day keeps only the latest. My rig brings it back, and is disabled when nothing is put aside or the same rig is on stage. So after any of those three, the rig that you had is one press away, even after a reload.
 
-Generated rigs start from the house's rig, from the office as it's found, and from furniture scattered at random. Tests check when each sound is cued. Nothing checks how it sounds, or any color but the ruinous price's and his face's.
+Each day has its own **Undo**, which takes back a press whole, restoring both the rig on stage and the one put aside.
 
-face.mjs and red.mjs play wins and losses on a desktop, on a phone in dark mode, and with every `@media` rule switched on. Only the desktop plays all seven days, and a rule that applies in none of the states that they visit would get past them. To run a script alone, run `stet build --dev`, and then the script.
+Pressing Reset, Show me a way, Hint, My rig or Undo leaves all five where they are on the screen. Where the panel is under the stage, they're above the introduction and the running order.
 
-The compiler notes that `winnable_days` is slow to work out. That's the proof that each day can be won, and it takes about a second.
+### Hints
+
+**Hint** finds the first piece in the house's running order that isn't yet both in the house's place and at the house's turn. It moves it there and threads it at that turn, and the other threaded pieces keep their order. The lever comes last, and is only moved. Pieces go by name, so Hat stand 1 goes where the house has Hat stand 1. Hint is disabled while the house's rig is on stage.
+
+A hint is a change like your own. It's saved, other tabs see it, the estimate follows it, it may leave the tape too short, and one Undo takes it back. It puts no rig aside, and a hinted rig is your own until it's exactly the house's.
+
+The day's introduction gives way to a sentence, such as "The management has placed Hat stand 1.", which a screen reader announces. The introduction comes back when the rig next changes in any other way, the day changes, the ticker starts or the page is reloaded. A drag hides the sentence, which returns if the drag is abandoned.
+
+If another piece is in the way, the hint changes nothing, and leaves nothing to undo. It names that piece, or the first in the house's order if there are several, as in "The management cannot place Hat stand 1 while Pulley is in the way." Move that piece, and press Hint again.
+
+### Saving
+
+Rigs, records and the last day that you chose are kept in the browser, and shared by its tabs. A tab that has slept through another's change to the day's rig drops its own next change, and shows the newer rig.
+
+Each day's rigs, each day's record and the last day are saved apart. So however two windows are timed, neither undoes the other's record, or its change to another day's rigs. But if two change the same day's rigs, or win the same day, at the same instant, either may stand.
+
+Earlier versions of the page saved everything in one piece. That old save is still read, and never written. Its records all count, and a day has its rigs until they're next changed.
+
+A saved rig, record or last day that's damaged costs only itself. The opening rig then goes on stage, or nothing is put aside, or the day has no star, or the page opens on Monday. A rig counts as damaged if it breaks a rule, or hasn't just the day's furniture. A save that can't be read at all, such as one that's cut short, loses just what was in it. That's one record, the last day, one day's two rigs or the whole old save.
+
+## Known limits
+
+- Stet's pages are experimental, and this one has been tried only in Chromium.
+- On a phone that's held sideways, the stage is taller than the window, so part of the act is always off the screen.
+- With large type, such as 24 pixels, the panel can run into the foot of the poster in a short window. In a window about 300 pixels wide, the line about the tape that's left can then wrap, and move the buttons.
+- In a short window, such as 1366 by 650, the tenth row of Black Tuesday's running order is cut off under the introduction until the list is scrolled.
+- The stage shows a piece's name only in a tooltip, which a finger can't call up, though a hint may use that name.
+- On a phone, Tab reaches the running order before the five buttons, though the buttons are drawn above it.
+
+## What is proved, and what is only tested
+
+A proof holds for every input, and a test only for those that it tries. The proofs cover the game's rules, and not the page. That the page gives the rules the right values, and draws and saves their answers, is only tested. So are how the tape sags, what each device does, and the gestures. Generated rigs start from the house's rig, the opening one, or furniture scattered at random.
+
+### The tape and the broker
+
+- **The tape is one unbroken ribbon.** It's proved that each printed inch is in exactly one span, coil or heap, that none goes back into the ticker or comes back from his hand, and that every hook stays in the room (tape.stet, contraption.stet, act.stet, prop.stet). It's only tested that no span has to stretch, and that the drawing is one joined ribbon inside the room, with each yard true to half an inch.
+- **Prices arrive in order.** It's proved that no tape overtakes other tape, and that he reads each price as it reaches his hand, in the order printed, and none after the red one, which is the day's only ruinous price (tape.stet, broker.stet, act.stet, quotes.stet). Tests check that each yard shows its own price, in its middle, and upright unless the yard doubles back. test/red.mjs checks that Chromium paints just the ruinous yard red, with its price showing.
+- **A bad enough price stops him.** It's proved that he's stopped exactly when the red quotation reaches his hand, and that a verdict never changes. A day is won only at the end of lunch, with him not yet stopped and with the yards that the bill asks for, and is never lost with that many (act.stet). That his fork stops is only tested.
+- **Everything comes down on him anyway.** It's proved that no act is over until he has heard and a set length of paper has followed the news, and that a heap of that length tops his hat (act.stet, coils.stet). Tests check that the final heap, which can be a little longer, tops it too, and that the furniture lands on him after a win.
+- **His expression never changes.** This is only tested, since no claim can say what a view draws. Tests check that his face has no inputs and that only hooks are drawn after it, and test/face.mjs that Chromium paints it the same throughout.
+
+### The act
+
+- **Loops gather weight.** It's proved that until a win's finale, a piece gives way once it has been found overloaded enough times in a row, unless tape is still dropping from another, and that no other piece does. Its two spans and its coil then become one span, with no tape lost (contraption.stet). It's only tested that pieces are weighed in every tick, and so that an overloaded one ever falls. So are what each kind bears, the 50 ticks, and how a fall is drawn.
+- **The lever's rule** is only tested. On generated rigs, until the end of lunch, tape that comes down on the middle of a pan has to tip it. No lever may tip until drawn tape is as low as its pan, or after a fall, until that comes down on some part of it.
+- **Every act ends.** It's proved that no tick can hang or panic, and that an act is over within 10 seconds of the time allowed for lunch, plus 4 for each piece (act.stet, bulk.stet). It's only tested that acts end within 10 seconds of the verdict, and that the page goes on playing and drawing them.
+- **The same rig always runs the same way.** The compiler checks that a tick uses no clock and that the page uses no random numbers, and it's proved that extra ticks change nothing once an act is over (act.stet, app.stet). It's only tested that frame rate, Hurry and rigging in another tab don't alter an act, and that hiding the tab pauses it.
+- **Every day can be won with the furniture provided.** It's proved that the house's rig wins, that the morning's tape is enough for it, and that it can be built by moving and threading the day's furniture (playbill.stet). It's also proved that each day is faster and longer than the last (days.stet). That a rig that's too long won't start is only tested.
+- **A loss** is proved to have at least one cause, and no other act to have any (patter.stet). That they're the right ones, in order, is only tested.
+
+### Rigging and saving
+
+- **A rig is always a possible one.** It's proved that its pieces are in bounds, that their hooks are apart and that none is threaded twice, and a saved rig is checked for this each time it's read. The rules above for dragging, arrow keys and keeping the order are proved too (rig.stet, furniture.stet). That each arrow asks for the right step is only tested.
+- **The estimate** is proved to cover just the threaded pieces, to mark one overloaded exactly when its estimated load is too much, to wind only on drums and clerks and at most ten yards, and to round as described (estimate.stet). The loads, windings and room themselves, and which pieces are doubtful, are tested against a plain model.
+- **The estimate's promise** about the first piece to give way is proved for any rig with no lamp threaded. With a lamp, it's proved so long as no span gets more room than the estimate allowed for (forewarned.stet). Tests on generated rigs check that none does, and that no unmarked piece even wobbles before the first fall.
+- **A replaced rig** is proved to be one press away, and to be put aside only if it's your own (day_rigs.stet). That it outlasts a reload, and what Undo does, are only tested.
+- **A hint places one piece.** It's proved that any rig but the house's gets a hint, about the first piece that's astray and no other. Either that piece ends in its place and turn, or nothing changes and the piece that's blamed really is in the way (hint.stet). The other rules for hints, and the names in the sentence, are only tested.
+- **The rules for earning a star** and for never lowering a record are proved (stars.stet). That a win which earns nothing saves nothing is only tested.
+- **Tabs don't undo each other's work.** It's proved that a change is refused if the day's saved rigs aren't the ones that it was made from (day_rigs.stet). It's only tested that the page reads the save again before each change, and that saves about different things never share a key. test/windows.mjs has two real windows win and rig at once.
+- **Damage costs only itself.** It's proved that a saved rig is used only if it has just the day's furniture. So is that the rescue of an old save keeps every rig and record that it can read, or the last of them if a day has several (saved_rigs.stet, old_save.stet). It's only tested that such a save is rescued at all and split into its entries, that today's saves fare as well, and that the page then opens on Monday.
+
+### The look and the sound
+
+These are only tested. The rows, the bill, the notices and a hint over ten rows are checked to fit in nine windows, though a phone has to scroll to some of them. The five buttons are checked to keep still on two days, in eleven windows, scrolled to the top and to the foot. Tests check when each sound is cued, but nothing checks how it sounds, or any color but the ruinous price's and his face's.
+
+face.mjs and red.mjs play wins and losses on a desktop, on a phone in dark mode, and with every `@media` rule switched on. Only the desktop plays all seven days, and a style that applies in none of the states that they visit would get past them.
 
 ## The code
 
-All of it is in site/src, but for the scripts in test/.
+The program is in site/src, and its style sheets are in site. Test files are named for what they test, and share the helpers in audience.tests and staging.tests. To run one of the scripts in test/ alone, run `stet build --dev` first.
 
-- **The rules** have no vars or views. `tape` keeps the account, `rig` is what the player builds, `contraption` runs tape through it, and `act` races that against the lunch. `estimate` says what a rig can hold, `ribbon` works out where each yard is, and `grip` is one gesture. `day_rigs` puts a rig aside, `hint` places one piece, and `book` reads what's saved. `days` and `playbill` have the levels, and `bulk` and `forewarned` are only proofs.
-- **The state** is in `rigging` and `show`. `saves` and `day_slots` keep it in the browser.
+- **The rules** have no vars or views. `tape` keeps the account, `rig` is what the player builds, `contraption` runs tape through it, `lever` says when the bell rings, and `act` races all that against the lunch. `estimate` says what a rig can hold, `ribbon` works out where each yard is, and `grip` is one gesture. `day_rigs` puts a rig aside, `hint` places one piece, and `stars` awards records. `days` and `playbill` have the levels, and `bulk` and `forewarned` are only proofs.
+- **The state** is in `rigging` and `show`.
+- **Saving** starts at `saves`, which has all the keys. `day_slots` keeps a value for each day, `saved_rigs` reads a day's rigs back, and `old_save` reads what earlier versions wrote.
 - **The views** start at `app`, and the drawings are in art/.
 
 The tape's motion isn't simulated as a rope's would be. Each span holds a whole number of small units, and is drawn as the catenary of that length.
 
-It uses Stet's look, tabs, tooltips, shortcuts, extra/sortable and extra/undo. It leaves out three parts that might have fitted:
+The compiler notes that `winnable_days` is slow to work out. That's where it plays all seven days to prove that they can be won, and it takes about a second.
 
-- widgets/dialog and widgets/toasts, for the verdict. A modal would dim the buried broker and block the tickets, and a toast belongs to the window's corner and not to the poster.
-- extra/zoomable, for the stage on a phone. Its drags and arrow keys are the ones that move furniture, so a finger is given a longer reach instead.
+The page uses Stet's look, tabs, tooltips, shortcuts, extra/sortable and extra/undo. It leaves out three parts that might have fitted:
+
+- The verdict uses neither widgets/dialog nor widgets/toasts. A modal would dim the buried broker and block the tickets, and a toast belongs to the window's corner and not to the poster.
+- The stage doesn't use extra/zoomable on a phone. Its drags and arrow keys are the ones that move furniture, so a finger is given a longer reach instead.
