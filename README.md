@@ -140,7 +140,7 @@ A proof holds for every input, and a test only for those that it tries. The proo
 - **A hint places one piece.** It's proved that any rig but the house's gets a hint, about the first piece that's astray and no other. Either that piece ends in its place and turn, or nothing changes and the piece that's blamed really is in the way (hint.stet). The other rules for hints, and the names in the sentence, are only tested.
 - **The rules for earning a star** and for never lowering a record are proved (stars.stet). That a win which earns nothing saves nothing is only tested.
 - **Tabs don't undo each other's work.** It's proved that a change is refused if the day's saved rigs aren't the ones that it was made from (day_rigs.stet). It's only tested that the page reads the save again before each change, and that saves about different things never share a key. test/windows.mjs has two real windows win and rig at once.
-- **Damage costs only itself.** It's proved that a saved rig is used only if it has just the day's furniture. So is that the rescue of an old save keeps every rig and record that it can read, or the last of them if a day has several (saved_rigs.stet, old_save.stet). It's only tested that such a save is rescued at all and split into its entries, that today's saves fare as well, and that the page then opens on Monday.
+- **Damage costs only itself.** It's proved that a saved rig is used only if it has just the day's furniture. So is that the rescue of an old save keeps every rig and record that it can read, or the last of them if a day has several (saved_rigs.stet, old_save.stet). It's only tested that such a save is rescued at all and split into its entries, that today's saves fare as well, and that a damaged last day opens the page on Monday.
 
 ### The look and the sound
 
